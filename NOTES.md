@@ -1,0 +1,22 @@
+# Notes
+
+## Open questions about the spec
+- **Can a marker run from one block into the next?** The spec only speaks of page boundaries. Here it can, and it's counted once, in the block where it starts.
+- **Do overlapping occurrences count?** Here each one does, so `aaaa` occurs twice in `aa aa aa`, and a marker inside a longer one is counted as well as the longer one.
+- **Which byte does a marker's raw offset name?** Here it's the first.
+- **What if the dump isn't a whole number of blocks?** That suggests a wrong geometry or a read that was cut short. Here all of it is still scanned and printed, and then the tool warns and exits with 1.
+
+## Rules that must always hold
+1. An offset that I'm given never points into a spare area.
+2. A data offset that's converted to a raw offset and back is unchanged, and a later data offset has a later raw offset.
+3. Every occurrence of a marker is counted exactly once, even if spare bytes interrupt it, and spare bytes never help to make one.
+4. Every occurrence is listed under the block where it starts, and every block is listed once, in order.
+5. The blocks' counts add up to the dump's total.
+6. The dump is read once, from start to end, is never changed, and needn't fit in memory.
+
+## Other rules
+- A page may have no spare bytes.
+- The dump starts at the first byte of block 0.
+- An empty dump has no blocks, and isn't an error.
+- Two markers can't have the same name, or the same bytes, which would count one occurrence twice.
+- A marker list with no markers is refused.
