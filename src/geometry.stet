@@ -1,0 +1,63 @@
+// The layout of a flash chip, and the two ways of numbering the bytes in its dump.
+//
+// A raw offset counts every byte. A data offset counts only the data bytes, as if the spare areas
+// had been cut out. With three data bytes and two spare bytes in a page:
+//
+//   raw offset   0 1 2 3 4 5 6 7 8 9 10
+//   data offset  0 1 2 . . 3 4 5 . . 6
+import ./walk
+
+pub type Positive = Size where it >= 1
+
+// Each page has its data bytes first, and then its spare bytes.
+pub data Geometry { data_size: Positive, spare_size: Size, pages_per_block: Positive }
+
+pub fn Geometry.page_size(self) -> Int { @data_size + @spare_size }
+
+pub spec fn is_spare(geometry: Geometry, raw_offset: Int) -> Bool {
+  raw_offset % (geometry.data_size + geometry.spare_size) >= geometry.data_size
+}
+
+// Returns where a data byte is in the dump.
+pub fn to_raw(geometry: Geometry, data_offset: Size) -> Int {
+  claim same as walk.to_raw
+  claim result >= 0 and not is_spare(geometry, result)
+
+  prove every i in 0..data_offset + 1 {
+    if walk.to_raw.reaches(i) {
+      walk.to_raw.after(i).column == i % geometry.data_size
+        and walk.to_raw.after(i).raw_offset == i + i / geometry.data_size * geometry.spare_size
+    }
+  }
+
+  data_offset + data_offset / geometry.data_size * geometry.spare_size
+}
+
+// Returns the data offset of a byte in the dump, or none if it's a spare byte.
+pub fn to_data(geometry: Geometry, raw_offset: Int) -> Int? {
+  require raw_offset >= 0
+  claim same as walk.to_data
+  claim (result is none) == is_spare(geometry, raw_offset)
+
+  page_size = geometry.page_size()
+  prove every i in 0..raw_offset + 1 {
+    if walk.to_data.reaches(i) {
+      walk.to_data.after(i).column == i % page_size
+        and walk.to_data.after(i).data_offset
+          == i / page_size * geometry.data_size + min(i % page_size, geometry.data_size)
+    }
+  }
+
+  column = raw_offset % page_size
+  if column >= geometry.data_size { return none }
+  raw_offset / page_size * geometry.data_size + column
+}
+
+pub proof fn converts_back(geometry: Geometry, data_offset: Size) {
+  claim to_data(geometry, to_raw(geometry, data_offset)) == data_offset
+}
+
+pub proof fn keeps_order(geometry: Geometry, earlier: Size, later: Size) {
+  require earlier < later
+  claim to_raw(geometry, earlier) < to_raw(geometry, later)
+}
