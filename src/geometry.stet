@@ -61,3 +61,19 @@ pub proof fn keeps_order(geometry: Geometry, earlier: Size, later: Size) {
   require earlier < later
   claim to_raw(geometry, earlier) < to_raw(geometry, later)
 }
+
+// Appends the data bytes in a piece of the dump, which starts at `raw_offset`, to `out`.
+pub fn strip_spare(geometry: Geometry, raw_offset: Size, piece: [u8], edit out: List<u8>) {
+  tested claim same as walk.strip_spare
+
+  page_size = geometry.page_size()
+  var at = 0, column = raw_offset % page_size
+  while at < piece.size {
+    if column < geometry.data_size {
+      out.extend(piece[at..min(at + geometry.data_size - column, piece.size)])
+    }
+
+    at += page_size - column
+    column = 0
+  }
+}

@@ -18,3 +18,12 @@ test "offsets far past four gigabytes" {
   expect to_data(typical, pages * 2112 - 1) is none
   expect to_data(typical, pages * 2112) == pages * 2048
 }
+
+test "a dump that's cut anywhere is stripped to the same data" {
+  dump = "abc--def--ghi--j"
+  cut = each(0..dump.size + 1)
+  var out = List<u8>()
+  strip_spare(tiny, 0, dump[..cut], edit out)
+  strip_spare(tiny, cut, dump[cut..], edit out)
+  expect out == "abcdefghij".bytes
+}

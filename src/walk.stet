@@ -31,3 +31,12 @@ pub fn to_data(geometry: Geometry, raw_offset: Int) -> Int? {
 
   if column < geometry.data_size { data_offset } else { none }
 }
+
+pub fn strip_spare(geometry: Geometry, raw_offset: Size, piece: [u8], edit out: List<u8>) {
+  var column = raw_offset % (geometry.data_size + geometry.spare_size)
+  for byte in piece {
+    if column < geometry.data_size { out.push(byte) }
+    column += 1
+    if column == geometry.data_size + geometry.spare_size { column = 0 }
+  }
+}
