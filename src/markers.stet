@@ -1,0 +1,62 @@
+// Reads the marker list. Each line has a name and then the marker's bytes in hex, and a # starts a
+// comment:
+//
+//   header  42 4c 4b 48  # BLKH
+//   wear    57454152
+import codec
+
+pub data Marker { name: Text, bytes: List<u8> } where not bytes.is_empty()
+
+pub table Problem | message: Str {
+  bad_name        | "a name may have only ASCII letters, digits, '_', '-' and '.'"
+  no_bytes        | "expected the marker's bytes after its name"
+  bad_hex         | "expected two hex digits for each byte"
+  repeated_name   | "an earlier marker has the same name"
+  repeated_bytes  | "an earlier marker has the same bytes"
+}
+
+pub type InvalidList = bad_line(Int, Problem) | empty
+
+InvalidList is Shown {
+  fn text(self) -> Text {
+    match self {
+      :bad_line(line_number, problem) => "line {line_number}: {problem.message}"
+      :empty => "there are no markers"
+    }
+  }
+}
+
+// Names are printed in the report, so they can't hold its punctuation or a terminal's codes.
+const name_bytes = ascii_set_where(c => c is 'a'..='z' | 'A'..='Z' | '0'..='9' | '_' | '-' | '.')
+
+pub fn parse(text: [u8]) -> List<Marker> fails InvalidList {
+  var markers = List<Marker>(), names = Set<Text>(), patterns = Set<List<u8>>()
+  var line_number = 0
+  for line in text.split('\n') {
+    line_number += 1
+    parsed = parse_line(line) catch problem { fail :bad_line(line_number, problem) }
+    marker = parsed else continue
+    if names.has(marker.name) { fail :bad_line(line_number, :repeated_name) }
+    if patterns.has(marker.bytes) { fail :bad_line(line_number, :repeated_bytes) }
+    names.add(marker.name)
+    patterns.add(marker.bytes)
+    markers.push(marker)
+  }
+
+  if markers.is_empty() { fail :empty }
+  markers
+}
+
+// Returns none if the line is blank or only a comment.
+fn parse_line(line: [u8]) -> Marker? fails Problem {
+  (content, _) = line.cut('#')
+  words = content.words().list()
+  first_word = try words.first()
+  name = first_word.utf8() else fail :bad_name
+  if not name.bytes.all(byte => name_bytes.has(byte)) { fail :bad_name }
+
+  var bytes = List<u8>()
+  for word in words[1..] { bytes.append(codec.from_hex(word) else fail :bad_hex) }
+  if bytes.is_empty() { fail :no_bytes }
+  Marker { name, bytes }
+}
