@@ -53,6 +53,11 @@ pub fn to_data(geometry: Geometry, raw_offset: Int) -> Int? {
   raw_offset / page_size * geometry.data_size + column
 }
 
+// Returns the number of the block that holds a data byte.
+pub fn block_of(geometry: Geometry, data_offset: Size) -> Size {
+  data_offset / geometry.data_size / geometry.pages_per_block
+}
+
 pub proof fn converts_back(geometry: Geometry, data_offset: Size) {
   claim to_data(geometry, to_raw(geometry, data_offset)) == data_offset
 }
