@@ -58,6 +58,11 @@ pub fn block_of(geometry: Geometry, data_offset: Size) -> Size {
   data_offset / geometry.data_size / geometry.pages_per_block
 }
 
+// Returns the raw offset of a block's first byte.
+pub fn block_start(geometry: Geometry, block: Size) -> Int {
+  block * geometry.pages_per_block * geometry.page_size()
+}
+
 pub proof fn converts_back(geometry: Geometry, data_offset: Size) {
   claim to_data(geometry, to_raw(geometry, data_offset)) == data_offset
 }

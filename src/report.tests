@@ -1,0 +1,37 @@
+import ./search { Batch, Hit }
+
+const typical = Geometry { data_size: 2048, spare_size: 64, pages_per_block: 64 }
+
+const listed: List<Marker> =
+  ["header", "bad", "wear"].map(name => Marker { name, bytes: name.bytes })
+
+test "offsets are grouped by marker, and the totals name every marker" {
+  hits = [(16, 2), (32, 0), (2048, 2), (262_144, 0)].map(((data_offset, marker)) => Hit {
+    data_offset,
+    marker,
+  })
+
+  var census = Census.new(typical, listed.size)
+  complete = census.add(Batch { hits, end: 3 * 131_072 })
+  expect blocks(typical, listed, complete) + totals(listed, census) == """
+    block 0 at 0x0: 3 markers
+      header 1: 0x20
+      wear 2: 0x10 0x840
+    block 1 at 0x21000: 0 markers
+    block 2 at 0x42000: 1 marker
+      header 1: 0x42000
+    total: 4 markers in 3 blocks
+      header 2
+      bad 0
+      wear 2
+
+    """
+}
+
+test "large counts have no commas, so that a script can read them" {
+  var census = Census.new(typical, listed.size)
+  hits = List.filled_by(1000, data_offset => Hit { data_offset, marker: 1 })
+  complete = census.add(Batch { hits, end: 1000 * 131_072 })
+  expect blocks(typical, listed, complete).starts_with("block 0 at 0x0: 1000 markers\n  bad 1000: ")
+  expect totals(listed, census).starts_with("total: 1000 markers in 1000 blocks\n")
+}
