@@ -63,6 +63,12 @@ pub fn block_start(geometry: Geometry, block: Size) -> Int {
   block * geometry.pages_per_block * geometry.page_size()
 }
 
+// Returns whether a dump of this many bytes ends just where a block does.
+pub fn is_whole_blocks(geometry: Geometry, raw_size: Size) -> Bool {
+  raw_size % geometry.page_size() == 0
+    and raw_size / geometry.page_size() % geometry.pages_per_block == 0
+}
+
 pub proof fn converts_back(geometry: Geometry, data_offset: Size) {
   claim to_data(geometry, to_raw(geometry, data_offset)) == data_offset
 }
