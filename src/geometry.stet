@@ -7,7 +7,7 @@
 //   data offset  0 1 2 . . 3 4 5 . . 6
 import ./walk
 
-pub type Positive = Size where it >= 1
+pub type Positive = Int where 1 <= it <= 1 << 56  // A Size that isn't 0.
 
 // Each page has its data bytes first, and then its spare bytes.
 pub data Geometry { data_size: Positive, spare_size: Size, pages_per_block: Positive }
