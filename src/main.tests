@@ -1,5 +1,6 @@
 // These tests run the real main on a simulated machine.
 import server/scenarios { CommandResult, run_command, start_command }
+import ./model { Layout, Letter, Pattern }
 
 // A page has 4 data bytes and 2 spare bytes, and a block has 2 pages.
 const small = "--data 4 --spare 2 --pages 2 --markers markers"
@@ -80,5 +81,35 @@ test "a reader that goes away ends the tool with 3" with scenarios {
     process = start_command("{small} dump")
     process.close_output()
     expect process.wait_for_exit(1m) == 3
+  })
+}
+
+test "the command matches the model" (
+  layout: Layout,
+  first: Pattern,
+  others: List<Pattern>,
+  letters: List<Letter>,
+) with scenarios {
+  patterns = model.distinct_patterns(first, others)
+  input = model.bytes_of(letters)
+  is_whole = input.size % ((layout.data_size + layout.spare_size) * layout.pages) == 0
+  with_tool(() => {
+    scenarios.write_file("list", model.marker_list(patterns))
+    arguments = "-d {layout.data_size} -s {layout.spare_size} -p {layout.pages} -m list -"
+    result = run_command(arguments, input: input)
+    expect result.stdout == model.expected_census(layout, patterns, input)
+    expect result.exit_code == if is_whole { 0 } else { 1 }
+  })
+}
+
+test "if a read or a write fails, the census is whole or has no totals" with scenarios {
+  with_tool(() => {
+    result = simulate(only: [:error], () => run_command("{small} dump"))
+    if result.exit_code == 0 {
+      expect result.stdout == dump_census
+    } else {
+      expect result.exit_code == if result.stderr.contains("standard output") { 3 } else { 2 }
+      expect dump_census.starts_with(result.stdout) and not result.stdout.contains("total")
+    }
   })
 }

@@ -1,0 +1,87 @@
+#!/usr/bin/env python3
+# Runs the built program on dumps of many windows, which its cores search at the same time.
+import os
+import random
+import subprocess
+
+
+def census(dump, data, spare, pages, patterns, **options):
+    with open("markers", "w") as file:
+        file.writelines(f"m{i} {pattern.hex()}\n" for i, pattern in enumerate(patterns))
+    arguments = f"-d {data} -s {spare} -p {pages} -m markers {dump}".split()
+    command = [os.environ["PROGRAM"], *arguments]
+    return subprocess.run(command, stdout=subprocess.PIPE, check=True, **options).stdout.decode()
+
+
+def counted(count, noun):
+    return f"{count} {noun}" + ("" if count == 1 else "s")
+
+
+# `offsets` has a list of raw offsets for each marker.
+def report(offsets, block_size, block_count):
+    blocks = [{} for _ in range(block_count)]
+    for marker, found in enumerate(offsets):
+        for at in sorted(found):
+            blocks[at // block_size].setdefault(marker, []).append(hex(at))
+
+    lines = []
+    for number, block in enumerate(blocks):
+        count = counted(sum(map(len, block.values())), "marker")
+        lines.append(f"block {number} at {hex(number * block_size)}: {count}")
+        lines += [f"  m{marker} {len(found)}: {' '.join(found)}" for marker, found in block.items()]
+
+    total = counted(sum(map(len, offsets)), "marker")
+    lines.append(f"total: {total} in {counted(block_count, 'block')}")
+    lines += [f"  m{marker} {len(found)}" for marker, found in enumerate(offsets)]
+    return "\n".join(lines) + "\n"
+
+
+# The dump is a sparse file of 8.9 GB, so offsets pass 32 bits and it takes little disk space.
+def check_many_gigabytes():
+    data, spare, pages, block_count = 2048, 64, 64, 65536
+    page_size = data + spare
+    patterns = [b"<%04d>" % i for i in range(40)]
+    offsets = [[] for _ in patterns]
+    with open("dump", "wb") as file:
+        file.truncate(block_count * pages * page_size)
+        for block in range(0, block_count - 1, 13):
+            marker, split = random.randrange(len(patterns)), random.randrange(1, 7)
+            page = block * pages + random.choice([0, random.randrange(pages), pages - 1])
+            at = page * page_size + data - split
+            decoy = random.choice(patterns).ljust(spare, b"\0")
+            file.seek(at)
+            file.write(patterns[marker][:split] + decoy + patterns[marker][split:])
+            offsets[marker].append(at)
+
+    printed = census("dump", data, spare, pages, patterns)
+    os.remove("dump")
+    assert printed == report(offsets, pages * page_size, block_count)
+
+
+# The dump has only two byte values, so markers lie across every edge of a window.
+def check_dense(data, spare, pages, block_count, sizes):
+    page_size = data + spare
+    dump = bytes(random.choices(b"\x00\xff", k=block_count * pages * page_size))
+    raw_offsets = [at for at in range(len(dump)) if at % page_size < data]
+    stream = bytes(dump[at] for at in raw_offsets)
+    starts = [random.randrange(len(stream) - size) for size in sizes]
+    patterns = sorted({stream[at : at + size] for at, size in zip(starts, sizes)})
+
+    offsets = [[] for _ in patterns]
+    for pattern, found in zip(patterns, offsets):
+        at = -1
+        while (at := stream.find(pattern, at + 1)) >= 0:
+            found.append(raw_offsets[at])
+
+    expected = report(offsets, pages * page_size, block_count)
+    with open("dump", "wb") as file:
+        file.write(dump)
+    assert census("dump", data, spare, pages, patterns) == expected
+    assert census("-", data, spare, pages, patterns, input=dump) == expected
+
+
+random.seed(1)
+check_many_gigabytes()
+check_dense(512, 16, 32, 200, [3, 3, 4, 5, 8, 13] + [12] * 100)
+check_dense(1, 1, 1000, 1000, [4, 9])  # Every marker crosses spare areas.
+check_dense(700_000, 300_000, 1, 3, [6, 400_000])  # A page and a marker are larger than a window.
