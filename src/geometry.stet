@@ -80,16 +80,26 @@ pub proof fn keeps_order(geometry: Geometry, earlier: Size, later: Size) {
 
 // Appends the data bytes in a piece of the dump, which starts at `raw_offset`, to `out`.
 pub fn strip_spare(geometry: Geometry, raw_offset: Size, piece: [u8], edit out: List<u8>) {
-  tested claim same as walk.strip_spare
+  claim same as walk.strip_spare
 
   page_size = geometry.page_size()
   var at = 0, column = raw_offset % page_size
   while at < piece.size {
-    if column < geometry.data_size {
-      out.extend(piece[at..min(at + geometry.data_size - column, piece.size)])
+    invariant 0 <= column < page_size
+    invariant out == walk.strip_spare.after(at).out
+    invariant at == piece.size or column == walk.strip_spare.after(at).column
+
+    // These are where the page's data and the page itself end, unless the piece ends first.
+    data_end = min(at + max(geometry.data_size - column, 0), piece.size)
+    page_end = min(at + page_size - column, piece.size)
+    prove every i in at..page_end + 1 {
+      walk.strip_spare.after(i).out == out + piece[at..min(i, data_end)]
+        and walk.strip_spare.after(i).column
+          == if column + i - at == page_size { 0 } else { column + i - at }
     }
 
-    at += page_size - column
+    out.extend(piece[at..data_end])
+    at = page_end
     column = 0
   }
 }
