@@ -1,27 +1,49 @@
 // Sorts the hits into blocks, and counts them. A block is handed back as soon as it's complete, so
 // only one is ever kept here.
-import ./geometry { Geometry, block_of, to_raw }
-import ./search { Batch, Hit }
+import ./geometry { Geometry, block_of, is_in_block, is_spare, to_raw }
+import ./search { Batch }
 
 pub data Sighting { marker: Size, raw_offset: Int }
 
 // The sightings are in order of their offsets.
 pub data Block { number: Size, sightings: List<Sighting> }
 
+pub data Totals { hits: Size, by_marker: List<Size>, blocks: Size }
+
+spec fn count_in(blocks: [Block]) -> Int { blocks.sum(block => block.sightings.size) }
+
+// Whether each of the block's offsets is that of one of its own data bytes.
+spec fn is_well_placed(geometry: Geometry, block: Block) -> Bool {
+  every sighting in block.sightings {
+    is_in_block(geometry, sighting.raw_offset, block.number)
+      and not is_spare(geometry, sighting.raw_offset)
+  }
+}
+
+// Whether the blocks are well placed, and are numbered from `first` with no gaps.
+spec fn is_run(geometry: Geometry, blocks: [Block], first: Int) -> Bool {
+  every i, block in blocks {
+    block.number == first + i and is_well_placed(geometry, block)
+  }
+}
+
 pub type Census {
   geometry: Geometry,
   searched: Size = 0,  // Every hit before this data offset has been added.
   open: Block = Block { number: 0, sightings: [] },
-  pub readonly total: Size = 0,
-  pub readonly marker_totals: List<Size>,
+  total: Size = 0,
+  by_marker: List<Size>,
+  returned: ProofOnly<List<Block>> = proof_only([]),  // All that `add` has handed back.
 }
+  claim @total == count_in(@returned) + @open.sightings.size and @total == @by_marker.sum()
+  claim is_run(@geometry, @returned, 0) and is_well_placed(@geometry, @open)
+  claim @open.number == @returned.size and @open.number == block_of(@geometry, @searched)
+  claim @open.sightings.is_empty()
+    or (@searched > 0 and block_of(@geometry, @searched - 1) == @open.number)
 
 pub fn Census.new(geometry: Geometry, marker_count: Size) -> Census {
-  Census { geometry, marker_totals: List.filled(marker_count, 0) }
+  Census { geometry, by_marker: List.filled(marker_count, 0) }
 }
-
-// Returns how many blocks have been handed back.
-pub fn Census.block_count(self) -> Size { @open.number }
 
 // Counts the next batch, and returns the blocks that it completes, even those with no markers.
 pub fn Census.add(edit self, batch: Batch) -> List<Block> {
@@ -30,37 +52,61 @@ pub fn Census.add(edit self, batch: Batch) -> List<Block> {
   require every hit in batch.hits { @searched <= hit.data_offset < batch.end }
   require every i in 1..batch.hits.size { batch.hits[i - 1] < batch.hits[i] }
 
+  claim @total == old @total + batch.hits.size
+  claim @returned == old @returned + result
+  claim @searched == batch.end and @geometry == old @geometry
+
   var complete = List<Block>()
-  for hit in batch.hits {
-    @close_blocks_before(block_of(@geometry, hit.data_offset), edit complete)
-    @count(hit)
+  for i, hit in batch.hits {
+    invariant @total == old @total + i and @total == @by_marker.sum()
+    invariant count_in(complete) + @open.sightings.size == old @open.sightings.size + i
+    invariant is_run(@geometry, complete, old @open.number) and is_well_placed(@geometry, @open)
+    invariant @open.number == old @open.number + complete.size
+    invariant if i == 0 {
+      @open == old @open
+    } else {
+      @open.number == block_of(@geometry, batch.hits[i - 1].data_offset)
+    }
+
+    advance(edit @open, block_of(@geometry, hit.data_offset), edit complete)
+    raw_offset = to_raw(@geometry, hit.data_offset)
+    @open.sightings.push(Sighting { marker: hit.marker, raw_offset })
+    @by_marker[hit.marker] += 1
+    @total += 1
   }
 
-  @close_blocks_before(block_of(@geometry, batch.end), edit complete)
+  // If the open block has a hit and stays open, the last byte that was searched is in it.
+  prove if not @open.sightings.is_empty() {
+    batch.end > 0
+      and @open.number <= block_of(@geometry, batch.end - 1) <= block_of(@geometry, batch.end)
+  }
+
+  advance(edit @open, block_of(@geometry, batch.end), edit complete)
   @searched = batch.end
+  @returned = proof_only(@returned + complete)
   complete
 }
 
-// Returns the block that the dump ended in, unless `add` has already returned it.
-pub fn Census.finish(edit self) -> List<Block> {
-  var complete = List<Block>()
-  if @searched > 0 {
-    @close_blocks_before(block_of(@geometry, @searched - 1) + 1, edit complete)
-  }
+// Returns the block that the dump ended in, unless `add` has already returned it, and the totals.
+pub fn Census.finish(take self) -> (List<Block>, Totals) {
+  spec all = (old @returned) + result.0
+  claim result.1.hits == old @total and result.1.hits == count_in(all)
+  claim result.1.hits == result.1.by_marker.sum()
+  claim is_run(old @geometry, all, 0) and result.1.blocks == all.size
+  claim result.1.blocks
+    == old (if @searched == 0 { 0 } else { block_of(@geometry, @searched - 1) + 1 })
 
-  complete
+  block_count = if @searched == 0 { 0 } else { block_of(@geometry, @searched - 1) + 1 }
+  last: List<Block> = if @open.number < block_count { [@open] } else { [] }
+  (last, Totals { hits: @total, by_marker: @by_marker, blocks: block_count })
 }
 
-fn Census.count(edit self, hit: Hit) {
-  raw_offset = to_raw(@geometry, hit.data_offset)
-  @open.sightings.push(Sighting { marker: hit.marker, raw_offset })
-  @marker_totals[hit.marker] += 1
-  @total += 1
-}
+// Moves blocks from `open` to `complete`, until the open one has this number.
+fn advance(edit open: Block, number: Size, edit complete: List<Block>) {
+  claim if old open.number < number { open.sightings.is_empty() } else { open == old open }
 
-fn Census.close_blocks_before(edit self, number: Size, edit complete: List<Block>) {
-  while @open.number < number {
-    next = Block { number: @open.number + 1, sightings: [] }
-    complete.push(replace(edit @open, next))
+  while open.number < number {
+    next = Block { number: open.number + 1, sightings: [] }
+    complete.push(replace(edit open, next))
   }
 }

@@ -18,6 +18,11 @@ pub spec fn is_spare(geometry: Geometry, raw_offset: Int) -> Bool {
   raw_offset % (geometry.data_size + geometry.spare_size) >= geometry.data_size
 }
 
+pub spec fn is_in_block(geometry: Geometry, raw_offset: Int, block: Int) -> Bool {
+  block_size = (geometry.data_size + geometry.spare_size) * geometry.pages_per_block
+  block * block_size <= raw_offset < (block + 1) * block_size
+}
+
 // Returns where a data byte is in the dump.
 pub fn to_raw(geometry: Geometry, data_offset: Size) -> Int {
   claim same as walk.to_raw
@@ -55,6 +60,8 @@ pub fn to_data(geometry: Geometry, raw_offset: Int) -> Int? {
 
 // Returns the number of the block that holds a data byte.
 pub fn block_of(geometry: Geometry, data_offset: Size) -> Size {
+  claim is_in_block(geometry, to_raw(geometry, data_offset), result)
+
   data_offset / geometry.data_size / geometry.pages_per_block
 }
 

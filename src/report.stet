@@ -1,5 +1,5 @@
 // Writes the census as text.
-import ./census { Block, Census }
+import ./census { Block, Totals }
 import ./geometry { Geometry, block_start }
 import ./markers { Marker }
 
@@ -29,9 +29,9 @@ pub fn blocks(geometry: Geometry, markers: [Marker], take complete: List<Block>)
 }
 
 // Returns the dump's total, and then each marker's, even if that's 0.
-pub fn totals(markers: [Marker], census: Census) -> Text {
-  var out = "total: {counted(census.total, "marker")} in {counted(census.block_count(), "block")}\n"
-  for i, marker in markers { out.add("  {marker.name} {census.marker_totals[i]}\n") }
+pub fn summary(markers: [Marker], totals: Totals) -> Text {
+  var out = "total: {counted(totals.hits, "marker")} in {counted(totals.blocks, "block")}\n"
+  for i, marker in markers { out.add("  {marker.name} {totals.by_marker[i]}\n") }
   out
 }
 

@@ -1,3 +1,4 @@
+import ./census { Census }
 import ./search { Batch, Hit }
 
 const typical = Geometry { data_size: 2048, spare_size: 64, pages_per_block: 64 }
@@ -13,7 +14,7 @@ test "offsets are grouped by marker, and the totals name every marker" {
 
   var census = Census.new(typical, listed.size)
   complete = census.add(Batch { hits, end: 3 * 131_072 })
-  expect blocks(typical, listed, complete) + totals(listed, census) == """
+  expect blocks(typical, listed, complete) + summary(listed, census.finish().1) == """
     block 0 at 0x0: 3 markers
       header 1: 0x20
       wear 2: 0x10 0x840
@@ -33,5 +34,5 @@ test "large counts have no commas, so that a script can read them" {
   hits = List.filled_by(1000, data_offset => Hit { data_offset, marker: 1 })
   complete = census.add(Batch { hits, end: 1000 * 131_072 })
   expect blocks(typical, listed, complete).starts_with("block 0 at 0x0: 1000 markers\n  bad 1000: ")
-  expect totals(listed, census).starts_with("total: 1000 markers in 1000 blocks\n")
+  expect summary(listed, census.finish().1).starts_with("total: 1000 markers in 1000 blocks\n")
 }

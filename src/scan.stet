@@ -36,7 +36,7 @@ pub fn run(job: Job, take dump: io.Reader) -> Size fails ScanError {
   // However long a marker is, no byte is searched more than twice.
   min_owned: Positive = max(window_size, job.finder.lookahead)
 
-  var (census, source) = cores.fold_stream(
+  (census, source) = cores.fold_stream(
     Source { dump, splitter: Splitter.new(job.geometry, min_owned, job.finder.lookahead) },
     Source.next,
     :in_order,
@@ -45,8 +45,9 @@ pub fn run(job: Job, take dump: io.Reader) -> Size fails ScanError {
     (edit so_far, take batch) => print(report.blocks(job.geometry, job.markers, so_far.add(batch))),
   )
 
-  print(report.blocks(job.geometry, job.markers, census.finish()))
-  print(report.totals(job.markers, census))
+  (last_blocks, totals) = census.finish()
+  print(report.blocks(job.geometry, job.markers, last_blocks))
+  print(report.summary(job.markers, totals))
   source.splitter.raw_size
 }
 

@@ -34,6 +34,7 @@ test "wherever the dump is cut, the census is the model's" (
     out.add(report.blocks(geometry, listed, census.add(finder.search(window))))
   }
 
-  out.add(report.blocks(geometry, listed, census.finish()))
-  expect out + report.totals(listed, census) == model.expected_census(layout, patterns, dump)
+  (last_blocks, totals) = census.finish()
+  out.add(report.blocks(geometry, listed, last_blocks))
+  expect out + report.summary(listed, totals) == model.expected_census(layout, patterns, dump)
 }
