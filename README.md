@@ -31,10 +31,10 @@ Every block is listed. Under it is each marker that it holds, in the order of th
 | 2 | An option or the marker list is wrong, or a file can't be read. No totals are printed. |
 | 3 | The output couldn't be written. |
 
-On four cores, an 8.6 GB dump that's in the page cache takes under 3 seconds and about 15 MB with 48 markers, and about 5 seconds with 5,000. Memory doesn't grow with the dump, but it does with the length of the marker list and the occurrences in one block. A marker that matches at every byte, as `ff ff` does in erased flash, slows the scan to some 25 million occurrences a second.
+On four cores, an 8.6 GB dump that's in the page cache takes under 3 seconds and about 15 MB with 48 markers, and about 5 seconds with 5,000. Memory doesn't grow with the dump, but it does with the length of the marker list and the occurrences in one block. A marker that matches at every byte, as `ff ff` does in erased flash, slows the scan to some 25 million occurrences a second, and takes a few hundred megabytes.
 
 ## What's proved
-These hold wherever an offset fits in 63 bits, as any real dump's does.
+These are about the answers that the code gives. An offset that's too large to hold, which takes a dump of over 2^56 bytes, would stop the tool instead.
 - A data offset never converts to a raw offset in a spare area. Converting it back gives the original, and a later data offset has a later raw offset.
 - Both conversions, and the code that cuts out the spare bytes, give the same answers as the byte-by-byte walks in src/walk.stet.
 - The blocks that the census hands over for printing are numbered from 0 with no gaps. Each offset in a block is one of that block's own data bytes.
