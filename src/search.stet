@@ -1,10 +1,10 @@
 // Finds every occurrence of every marker that starts in a window's own bytes.
 //
-// multi_search's own stream search skips a match that overlaps an earlier one, so it would leave
-// markers out of the census. Its search for overlapping matches needs the text in one piece, which
-// is what the windows are for.
+// The sieve takes nearly all markers. Those that don't suit it go to an Aho-Corasick automaton,
+// which is several times slower, but takes time in proportion to the text whatever the markers are.
 import extra/multi_search
 import ./markers { Marker }
+import ./sieve { Sieve }
 import ./windows { Window }
 
 // One occurrence. The marker is given by its position in the marker list.
@@ -15,27 +15,47 @@ Hit is Ordered
 // A window's hits, in order. No later window has a hit before the data offset `end`.
 pub data Batch { hits: List<Hit>, end: Size }
 
+// `markers` has each needle's position in the marker list.
+type Automaton { searcher: multi_search.Searcher, markers: List<Size> }
+
 pub type Finder {
-  searcher: multi_search.Searcher,
+  sieve: Sieve,
+  automaton: Automaton?,
   pub readonly lookahead: Size,  // How far a marker can reach past its first byte.
 }
 
 // Returns none if the markers are too long for the search's tables.
 pub fn Finder.compile(markers: [Marker]) -> Finder? {
-  needles = markers.map(marker => marker.bytes[..])
+  var sieve = Sieve.new(markers.size), others = List<Size>(), lookahead: Size = 0
+  for i, marker in markers {
+    if not sieve.add(i, marker.bytes) { others.push(i) }
+    lookahead = max(lookahead, marker.bytes.size - 1)
+  }
+
+  if others.is_empty() { return Finder { sieve, automaton: none, lookahead } }
+  needles = others.map(i => markers[i].bytes[..])
   searcher = try multi_search.compile(needles, :overlapping, ignore_case: false)
-  var lookahead: Size = 0
-  for marker in markers { lookahead = max(lookahead, marker.bytes.size - 1) }
-  Finder { searcher, lookahead }
+  Finder { sieve, automaton: Automaton { searcher, markers: others }, lookahead }
+}
+
+// Returns a hit, at its position in the text, for each occurrence, in no particular order.
+fn Finder.find_all(self, text: [u8]) -> List<Hit> {
+  var hits = List<Hit>()
+  @sieve.find_all(text, edit hits)
+  if @automaton is some(automaton) {
+    automaton.searcher.each_end(text, (end, needle) => {
+      start = end - automaton.searcher.needle_size(needle)
+      hits.push(Hit { data_offset: start, marker: automaton.markers[needle] })
+    })
+  }
+
+  hits
 }
 
 pub fn Finder.search(self, window: Window) -> Batch {
-  var hits = List<Hit>()
-  @searcher.each_end(window.bytes, (end, marker) => {
-    start = end - @searcher.needle_size(marker)
-    if start < window.owned { hits.push(Hit { data_offset: window.start + start, marker }) }
-  })
-
-  hits.sort()  // They were found in the order in which they end.
+  var hits = @find_all(window.bytes)
+  hits.retain(hit => hit.data_offset < window.owned)
+  for edit hit in hits { hit.data_offset += window.start }
+  hits.sort()
   Batch { hits, end: window.start + window.owned }
 }

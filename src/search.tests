@@ -1,3 +1,6 @@
+import random
+import ./samples { Alphabet }
+
 fn finder_for(patterns: [Str]) -> Finder {
   markers = patterns.map(pattern => Marker { name: pattern, bytes: pattern.bytes })
   Finder.compile(markers) else panic("a few short markers fit")
@@ -28,4 +31,50 @@ test "case matters" { expect hits_in("aA", 2, ["A"]) == [(101, 0)] }
 test "the lookahead is enough for the longest marker" {
   expect finder_for(["a"]).lookahead == 0
   expect finder_for(["a", "abcde", "ab"]).lookahead == 4
+}
+
+fn plain_find_all(patterns: [List<u8>], text: [u8]) -> List<Hit> {
+  var hits = List<Hit>()
+  for data_offset in 0..text.size {
+    for marker, pattern in patterns {
+      if text[data_offset..].starts_with(pattern) { hits.push(Hit { data_offset, marker }) }
+    }
+  }
+
+  hits
+}
+
+fn expect_plain_hits(patterns: [List<u8>], text: [u8]) {
+  markers = patterns.map(bytes => Marker { name: "m", bytes })
+  finder = Finder.compile(markers) else panic("a few short markers fit")
+  expect finder.find_all(text).sorted() == plain_find_all(patterns, text)
+}
+
+test "the search finds what a plain one does" (seed: u16, alphabet: Alphabet) {
+  var rng = random.new(seed)
+  count = 1 + rng.below(1 << rng.below(9))
+  min_size = 1 + rng.below(6)
+  patterns = samples.patterns(edit rng, alphabet, count, min_size)
+  size = rng.below(1 << (6 + rng.below(9)))
+  expect_plain_hits(patterns, samples.stream(edit rng, alphabet, patterns, size))
+}
+
+test "a lone marker in erased flash is found near each edge of a row, a group and the text" {
+  pattern = each("WEAR", "WEAR1", "a long header").bytes
+  size = each(8195, 8250)
+  edge = each(0, 64, 4096, 8192, size)
+  for at in max(edge - 16, 0)..=min(edge + 4, size - pattern.size) {
+    var text = List.filled(size, u8(0xff))
+    text[at..at + pattern.size].copy_from(pattern)
+    expect_plain_hits([pattern], text)
+  }
+}
+
+test "a marker that's one byte repeated is found all through a run of that byte" {
+  expect_plain_hits([List.filled(each(3, 4, 5, 256, 257), 0xff)], List.filled(4400, 0xff))
+}
+
+test "markers that are too alike for the sieve are still found" {
+  patterns = List.filled_by(12, i => List.filled(4 + i, u8(0)))
+  expect_plain_hits(patterns, List.filled(200, 0))
 }

@@ -1,0 +1,56 @@
+// Generates markers and dumps that are large and varied enough to take every path of the search.
+import random
+
+// Few values make markers overlap and share their anchors, and many make the filters rule rows out.
+pub type Alphabet = two_values | text | any_byte
+
+pub fn bytes_from(edit rng: random.Rng, alphabet: Alphabet, size: Size) -> List<u8> {
+  List.filled_by(size, _ => match alphabet {
+    :two_values => u8(255 * rng.below(2))
+    :text => "eta onAB"[rng.below(8)]
+    :any_byte => u8(rng.below(256))
+  })
+}
+
+// Returns up to `count` different markers, of `min_size` to 16 bytes.
+pub fn patterns(
+  edit rng: random.Rng,
+  alphabet: Alphabet,
+  count: Size,
+  min_size: Size,
+) -> List<List<u8>> {
+  var all = List<List<u8>>()
+  for _ in 0..count {
+    size = min_size + rng.below(17 - min_size)
+    all.push_unique(bytes_from(edit rng, alphabet, size))
+  }
+
+  all
+}
+
+// Returns markers, markers with one wrong byte, noise and runs of one byte, in any order.
+pub fn stream(
+  edit rng: random.Rng,
+  alphabet: Alphabet,
+  markers: [List<u8>],
+  size: Size,
+) -> List<u8> {
+  var out = List<u8>()
+  while out.size < size {
+    marker = markers[rng.below(markers.size)]
+    noise_size = rng.below(150)
+    match rng.below(16) {
+      0..=5 => out.extend(marker)
+      6..=8 => {
+        out.extend(marker)
+        at = out.size - 1 - rng.below(marker.size)
+        out[at] ^= u8(1) << rng.below(8)
+      }
+      9 => out.grow_by(rng.below(size), marker[rng.below(marker.size)])
+      else => out.append(bytes_from(edit rng, alphabet, noise_size))
+    }
+  }
+
+  out.truncate(size)
+  out
+}

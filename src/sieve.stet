@@ -1,0 +1,130 @@
+// Finds markers by ruling out nearly every position with vector instructions, and looking up the
+// few that are left in the table of anchors.
+//
+// The text is cut into rows of 64 bytes, and those into groups of 64 rows. A group that's one byte
+// over and over, as erased flash is, is skipped. In the other rows, the gram at every odd position
+// is tested against a Bloom filter. Either an anchor starts at such a position or its second byte
+// does, so the filter has two grams for each marker.
+import masks
+import cpu/simd
+import cpu/simd512
+import ./anchors { Anchors, Gram, gram_size }
+import ./search { Hit }
+
+const row_size = 64
+const row_reach = row_size + gram_size - 1  // The bytes that a row's grams are made of.
+const group_rows = 64
+
+// A gram's first three bytes choose a word of the filter, and each of its four bytes chooses a bit
+// in one byte of that word. The bits of the markers' grams are 0.
+const filter_bits = 13
+type Filter = [u32; 1 << filter_bits]
+
+const bit_for: [u8; 16] = [1, 2, 4, 8, 16, 32, 64, 128, 1, 2, 4, 8, 16, 32, 64, 128]
+
+// The multiplier's low byte is 0, so the gram's last byte is shifted out.
+inline fn word_for(gram: Gram) -> u32 { (gram *% 0x9e37_7900) >> (32 - filter_bits) }
+
+pub type Sieve { anchors: Anchors, filter: Box<Filter> }
+
+pub fn Sieve.new(marker_count: Size) -> Sieve {
+  Sieve { anchors: Anchors.new(marker_count), filter: Box.of([0xffff_ffff; 1 << filter_bits]) }
+}
+
+// Returns false if the marker has to be searched for in another way.
+pub fn Sieve.add(edit self, marker: Size, bytes: [u8]) -> Bool {
+  anchor_at = @anchors.add(marker, bytes) else return false
+  @admit(bytes[anchor_at..].first_items(gram_size))
+  @admit(bytes[anchor_at + 1..].first_items(gram_size))
+  true
+}
+
+// Lets a gram through the filter. If only three bytes are given, any fourth may follow them.
+fn Sieve.admit(edit self, bytes: [u8]) {
+  var bits = [u8(0xff); gram_size]
+  for i, byte in bytes { bits[i] = bit_for[byte & 15] }
+  @filter[word_for(Gram(bytes.load_le64_padded()))] &= ~bits.load_le32(0)
+}
+
+// Adds a hit, at its position in the text, for each occurrence of a marker, in no particular order.
+pub fn Sieve.find_all(self, text: [u8], edit hits: List<Hit>) {
+  if @anchors.is_empty() { return }
+
+  var at: Size = 0, passed = [u32(0); group_rows]
+  while at + row_reach <= text.size {
+    row_count = min((text.size - at - gram_size + 1) / row_size, group_rows)
+    group = text[at..at + row_count * row_size + gram_size - 1]
+    if not is_one_byte(group) or @anchors.count_with(group.load_le32(0)) > 0 {
+      var rows = filter_rows(@filter, group, u64.max_value() >> (64 - row_count), edit passed)
+      while rows != 0 {
+        row = masks.first_set_bit(rows)
+        @look_up(text, at + row * row_size, passed[row], edit hits)
+        rows = masks.clear_first_set_bit(rows)
+      }
+    }
+
+    at += row_count * row_size
+  }
+
+  for rest in at..text.size - gram_size + 1 { @anchors.find_at(text, rest, edit hits) }
+}
+
+// Looks up the anchors that a row's grams may belong to. `passed` is from `filter_rows`.
+fn Sieve.look_up(self, text: [u8], row_start: Size, passed: u32, edit hits: List<Hit>) {
+  var left = u64(passed)
+  while left != 0 {
+    bit = masks.first_set_bit(left)
+    at = row_start + bit % 16 * 4 + bit / 16 * 2
+    @anchors.find_at(text, at, edit hits)
+    @anchors.find_at(text, at + 1, edit hits)
+    left = masks.clear_first_set_bit(left)
+  }
+}
+
+// Returns whether all of the group's bytes are the same.
+simd fn is_one_byte(group: [u8]) -> Bool {
+  require group.size >= row_size
+
+  simd512.enable()
+  first = group[0]
+  last_row = group.last_items(row_size)
+  if masks.bitmask_x64(k => last_row[k] != first) != 0 { return false }
+
+  var differences = [u8(0); row_size], at: Size = 0
+  while at + row_size <= group.size {
+    for k in 0..row_size { differences[k] |= group[at + k] ^ first }
+    at += row_size
+  }
+
+  masks.bitmask_x64(k => differences[k] != 0) == 0
+}
+
+// Tests the rows whose bits are set, and returns the bits of those in which a gram passed. For each
+// row, `passed` gets 16 bits for the grams at 1, 5, 9 and so on, and then 16 for 3, 7, 11 and so
+// on.
+simd fn filter_rows(filter: Filter, group: [u8], rows: u64, edit passed: [u32; group_rows]) -> u64 {
+  simd512.enable()
+  simd.enable_gathers()
+  var left = rows, kept: u64 = 0
+  while left != 0 {
+    row = masks.first_set_bit(left)
+    bytes = group[row * row_size..row * row_size + row_reach]
+    bits = filter_grams(filter, bytes[1..]) | (filter_grams(filter, bytes[3..]) << 16)
+    passed[row] = bits
+    kept |= u64(bits != 0) << row
+    left = masks.clear_first_set_bit(left)
+  }
+
+  kept
+}
+
+// Returns a bit for each of the first 16 grams that lie end to end, which is set if it passes.
+inline fn filter_grams(filter: Filter, bytes: [u8]) -> u32 {
+  require bytes.size >= 64
+
+  var bits = [u8(0); 64], indexes = [u32(0); 16], words = [u32(0); 16]
+  for k in 0..64 { bits[k] = bit_for[bytes[k] & 15] }
+  for k in 0..16 { indexes[k] = word_for(bytes.load_le32(4 * k)) }
+  for k in 0..16 { words[k] = filter[indexes[k]] }
+  masks.bitmask_x16(k => (words[k] & bits.load_le32(4 * k)) == 0)
+}
