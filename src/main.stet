@@ -44,8 +44,7 @@ fn prepare(options: Options) -> Job fails Failure {
 
 fn run(options: Options) fails Failure {
   job = prepare(options)
-  dump = io.reader_or_stdin(options.dump.path()) catch e { fail :bad_input("{e}") }
-  raw_size = scan.run(job, dump) catch failure {
+  raw_size = scan.run(job, options.dump.path()) catch failure {
     match failure {
       :read_failed(e) => fail :bad_input("{e}")
       :write_failed(e) => fail :lost_output("the output is incomplete: {e}")

@@ -1,40 +1,65 @@
+import server/scenarios { run_command }
 import ./markers
 import ./model { Layout, Letter, OneToFive, Pattern }
 
-// A real window is far larger than a generated dump, so this joins the stages as `run` does, but
-// with windows and pieces of a few bytes.
+// A real stretch is far larger than a generated dump, so this is a main with smaller pieces. Its
+// arguments are the geometry, the size of a piece, and the dump unless that's on standard input.
+fn scan_in_small_pieces() -> u8 {
+  arguments = Env.args()
+  numbers = arguments[..4].map(argument => argument.to_int() else panic("it's a number"))
+  listed = markers.parse(io.read("list") catch _ { return 2 }) catch _ { return 2 }
+  job = Job {
+    geometry: Geometry {
+      data_size: numbers[0],
+      spare_size: numbers[1],
+      pages_per_block: numbers[2],
+    },
+    markers: listed,
+    finder: Finder.compile(listed) else panic("a few short markers fit"),
+    piece_size: numbers[3],
+  }
+
+  path: Path? = if arguments.size > 4 { "dump" } else { none }
+  _ = run(job, path) catch failure {
+    return if failure is :read_failed(_) { 2 } else { 3 }
+  }
+
+  0
+}
+
+fn with_dump(patterns: [List<u8>], dump: [u8], scene: fn()) {
+  list = model.marker_list(patterns)
+  files = [("list", list.bytes), ("dump", dump)]
+  scenarios.run(scan_in_small_pieces, autostart: false, files: files, scene)
+}
+
 test "wherever the dump is cut, the census is the model's" (
   layout: Layout,
   first: Pattern,
   others: List<Pattern>,
   letters: List<Letter>,
   piece_size: OneToFive,
-  min_owned: OneToFive,
-) {
+) with scenarios {
   patterns = model.distinct_patterns(first, others)
   dump = model.bytes_of(letters)
-  listed = markers.parse(model.marker_list(patterns))
-  finder = Finder.compile(listed) else panic("a few short markers fit")
-  geometry = Geometry {
-    data_size: layout.data_size,
-    spare_size: layout.spare_size,
-    pages_per_block: layout.pages,
-  }
+  expected = scenarios.CommandResult { stdout: model.expected_census(layout, patterns, dump) }
+  arguments = "{layout.data_size} {layout.spare_size} {layout.pages} {piece_size}"
+  with_dump(patterns, dump, () => {
+    expect run_command("{arguments} dump") == expected
+    expect run_command(arguments, input: dump) == expected
+  })
+}
 
-  var splitter = Splitter.new(geometry, min_owned, finder.lookahead), windows = List<Window>()
-  for piece in dump.chunks(piece_size) {
-    splitter.push(piece)
-    if splitter.next() is some(window) { windows.push(window) }
-  }
-
-  if splitter.last() is some(window) { windows.push(window) }
-
-  var census = Census.new(geometry, listed.size), out = ""
-  for window in windows {
-    out.add(report.blocks(geometry, listed, census.add(finder.search(window))))
-  }
-
-  (last_blocks, totals) = census.finish()
-  out.add(report.blocks(geometry, listed, last_blocks))
-  expect out + report.summary(listed, totals) == model.expected_census(layout, patterns, dump)
+test "if one of several cores can't read its stretch, there are no totals" with scenarios {
+  patterns: List<List<u8>> = ["abba".bytes, "ab".bytes]
+  dump = "abbab".repeat(30).bytes
+  expected = model.expected_census(Layout { data_size: 4, spare_size: 1, pages: 3 }, patterns, dump)
+  with_dump(patterns, dump, () => {
+    result = simulate(only: [:error], () => run_command("4 1 3 2 dump"))
+    if result.exit_code == 0 {
+      expect result.stdout == expected
+    } else {
+      expect expected.starts_with(result.stdout) and not result.stdout.contains("total")
+    }
+  })
 }

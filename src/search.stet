@@ -1,18 +1,17 @@
-// Finds every occurrence of every marker that starts in a window's own bytes.
+// Finds every occurrence of every marker in a text.
 //
 // The sieve takes nearly all markers. Those that don't suit it go to an Aho-Corasick automaton,
 // which is several times slower, but takes time in proportion to the text whatever the markers are.
 import extra/multi_search
 import ./markers { Marker }
 import ./sieve { Sieve }
-import ./windows { Window }
 
 // One occurrence. The marker is given by its position in the marker list.
 pub data Hit { data_offset: Size, marker: Size }
 
 Hit is Ordered
 
-// A window's hits, in order. No later window has a hit before the data offset `end`.
+// Hits, in order. No later batch has a hit before the data offset `end`.
 pub data Batch { hits: List<Hit>, end: Size }
 
 // `markers` has each needle's position in the marker list.
@@ -52,10 +51,10 @@ fn Finder.find_all(self, text: [u8]) -> List<Hit> {
   hits
 }
 
-pub fn Finder.search(self, window: Window) -> Batch {
-  var hits = @find_all(window.bytes)
-  hits.retain(hit => hit.data_offset < window.owned)
-  for edit hit in hits { hit.data_offset += window.start }
+// Returns the hits that start in the text's first `count` bytes, in order.
+pub fn Finder.search(self, text: [u8], count: Size) -> List<Hit> {
+  var hits = @find_all(text)
+  hits.retain(hit => hit.data_offset < count)
   hits.sort()
-  Batch { hits, end: window.start + window.owned }
+  hits
 }

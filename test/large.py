@@ -1,5 +1,5 @@
 #!/usr/bin/env python3
-# Runs the built program on dumps of many windows, which its cores search at the same time.
+# Runs the built program on dumps of many stretches, which its cores search at the same time.
 import os
 import random
 import subprocess
@@ -58,7 +58,7 @@ def check_many_gigabytes():
     assert printed == report(offsets, pages * page_size, block_count)
 
 
-# The dump has only two byte values, so markers lie across every edge of a window.
+# The dump has only two byte values, so markers lie across every edge of a stretch.
 def check_dense(data, spare, pages, block_count, sizes):
     page_size = data + spare
     dump = bytes(random.choices(b"\x00\xff", k=block_count * pages * page_size))
@@ -78,10 +78,25 @@ def check_dense(data, spare, pages, block_count, sizes):
         file.write(dump)
     assert census("dump", data, spare, pages, patterns) == expected
     assert census("-", data, spare, pages, patterns, input=dump) == expected
+    with open("dump", "rb") as file:
+        assert census("-", data, spare, pages, patterns, stdin=file) == expected
+
+
+# The tool can't get far while nobody reads its output, so the file is cut before it reaches the end.
+def check_shrinking_file():
+    with open("dump", "wb") as file:
+        file.truncate(1 << 30)
+    command = [os.environ["PROGRAM"], *"-d 2048 -s 0 -p 1 -m markers dump".split()]
+    with subprocess.Popen(command, stdout=subprocess.PIPE, stderr=subprocess.DEVNULL) as tool:
+        tool.stdout.readline()
+        os.truncate("dump", 1 << 29)
+        assert b"total" not in tool.stdout.read()
+    assert tool.returncode == 2
 
 
 random.seed(1)
 check_many_gigabytes()
+check_shrinking_file()
 check_dense(512, 16, 32, 200, [3, 3, 4, 5, 8, 13] + [12] * 100)
 check_dense(1, 1, 1000, 1000, [4, 9])  # Every marker crosses spare areas.
-check_dense(700_000, 300_000, 1, 3, [6, 400_000])  # A page and a marker are larger than a window.
+check_dense(700_000, 300_000, 1, 3, [6, 400_000])  # A page and a marker are larger than a piece.

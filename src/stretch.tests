@@ -1,0 +1,51 @@
+import ./markers { Marker }
+
+const tiny = Geometry { data_size: 3, spare_size: 2, pages_per_block: 2 }
+
+// Its data is abcdefghijklmn.
+const dump = "abc--def--ghi--jkl--mn"
+
+fn finder_for(patterns: [Str]) -> Finder {
+  markers = patterns.map(pattern => Marker { name: pattern, bytes: pattern.bytes })
+  Finder.compile(markers) else panic("a few short markers fit")
+}
+
+fn stretch_of(finder: Finder, from: Size, to: Size) -> Stretch {
+  var stretch = Stretch.new()
+  stretch.push(tiny, finder, from, dump.bytes[from..to])
+  stretch
+}
+
+test "a stretch keeps the bytes that a marker could share with its neighbors" {
+  expect stretch_of(finder_for(["efg"]), 5, 18) == Stretch {
+    searched: 7,
+    hits: [Hit { data_offset: 1, marker: 0 }],
+    head: "de".bytes,
+    pending: "kl".bytes,
+  }
+}
+
+test "an empty dump has no hits" {
+  var stretch = Stretch.new()
+  stretch.finish(finder_for(["a"]))
+  expect stretch.take_batch() == Batch { hits: [], end: 0 }
+}
+
+test "each marker is found once, however three stretches are cut and joined" {
+  size = each(1, 2, 5, 14)
+  finder = finder_for(List.filled_by(15 - size, at => "abcdefghijklmn"[at..at + size]))
+  hits = List.filled_by(15 - size, at => Hit { data_offset: at, marker: at })
+  from_left = each(true, false)
+  for first_cut in 0..=dump.size {
+    for second_cut in first_cut..=dump.size {
+      var left = stretch_of(finder, 0, first_cut)
+      var middle = stretch_of(finder, first_cut, second_cut)
+      right = stretch_of(finder, second_cut, dump.size)
+      if not from_left { middle.append(finder, right) }
+      left.append(finder, middle)
+      if from_left { left.append(finder, right) }
+      left.finish(finder)
+      expect left.take_batch() == Batch { hits, end: 14 }
+    }
+  }
+}
