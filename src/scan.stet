@@ -14,7 +14,13 @@ pub data Job {
   geometry: Geometry,
   markers: List<Marker>,
   finder: Finder,
-  piece_size: Positive = 64 * 1024,  // How much is searched at once. It should stay in the cache.
+  piece_size: Positive,  // How much is read and searched at once.
+}
+
+// A piece should stay in the cache, and it's searched fastest if it's whole pages.
+pub fn piece_size_for(geometry: Geometry) -> Positive {
+  target = 64 * 1024
+  if geometry.page_size() > target { target } else { target.round_up(geometry.page_size()) }
 }
 
 pub type ScanError = read_failed(io.Error) | write_failed(io.Error)

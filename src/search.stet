@@ -38,7 +38,7 @@ pub fn Finder.compile(markers: [Marker]) -> Finder? {
 }
 
 // Returns a hit, at its position in the text, for each occurrence, in no particular order.
-fn Finder.find_all(self, text: [u8]) -> List<Hit> {
+pub fn Finder.find_all(self, text: [u8]) -> List<Hit> {
   var hits = List<Hit>()
   @sieve.find_all(text, edit hits)
   if @automaton is some(automaton) {

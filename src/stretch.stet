@@ -16,8 +16,60 @@ pub fn Stretch.new() -> Stretch { Stretch {} }
 
 // Adds the next piece of the dump, which starts at `raw_offset`.
 pub fn Stretch.push(edit self, geometry: Geometry, finder: Finder, raw_offset: Size, piece: [u8]) {
-  strip_spare(geometry, raw_offset, piece, edit @pending)
-  @search_if_worthwhile(finder)
+  page_size = geometry.page_size()
+  is_whole_pages = raw_offset % page_size == 0 and piece.size % page_size == 0 and piece.size > 0
+  if is_whole_pages and has_large_pages(geometry, finder) {
+    @append(finder, Stretch.of_pages(geometry, finder, piece))
+  } else {
+    strip_spare(geometry, raw_offset, piece, edit @pending)
+    @search_if_worthwhile(finder)
+  }
+}
+
+// Returns whether searching the spare bytes and the pages' joints is less work than moving the
+// data.
+fn has_large_pages(geometry: Geometry, finder: Finder) -> Bool {
+  geometry.data_size >= 8 * (geometry.spare_size + 2 * finder.lookahead)
+}
+
+// Searches whole pages where they lie, spare bytes and all, and keeps the hits that start too early
+// in a page to reach its spare area. The others are found in a copy of the bytes around each joint.
+fn Stretch.of_pages(geometry: Geometry, finder: Finder, pages: [u8]) -> Stretch {
+  require geometry.data_size > finder.lookahead
+  require pages.size > 0, pages.size % geometry.page_size() == 0
+
+  (data_size, page_size, lookahead) = (geometry.data_size, geometry.page_size(), finder.lookahead)
+  tail_start = data_size - lookahead
+  last_page = pages.size - page_size
+  var joints = List<u8>()
+  joints.reserve(last_page / page_size * 2 * lookahead)
+  for page in 0..last_page by page_size {
+    joints.extend(pages[page + tail_start..page + data_size])
+    joints.extend(pages[page + page_size..page + page_size + lookahead])
+  }
+
+  var hits = List<Hit>()
+  for hit in finder.find_all(pages) {
+    (page, column) = (hit.data_offset / page_size, hit.data_offset % page_size)
+    if column < tail_start {
+      hits.push(Hit { ..hit, data_offset: page * data_size + column })
+    }
+  }
+
+  for hit in finder.find_all(joints) {
+    (page, at) = (hit.data_offset / (2 * lookahead), hit.data_offset % (2 * lookahead))
+    if at < lookahead {
+      hits.push(Hit { ..hit, data_offset: page * data_size + tail_start + at })
+    }
+  }
+
+  hits.sort()
+  Stretch {
+    searched: last_page / page_size * data_size + tail_start,
+    hits,
+    head: pages[..lookahead],
+    pending: pages[last_page + tail_start..last_page + data_size],
+  }
 }
 
 // Adds the stretch that comes right after this one.

@@ -1,3 +1,5 @@
+import random
+import ./samples { Alphabet }
 import ./markers { Marker }
 
 const tiny = Geometry { data_size: 3, spare_size: 2, pages_per_block: 2 }
@@ -47,5 +49,38 @@ test "each marker is found once, however three stretches are cut and joined" {
       left.finish(finder)
       expect left.take_batch() == Batch { hits, end: 14 }
     }
+  }
+}
+
+test "pages that are searched in place give what their stripped data does" (
+  seed: u16,
+  alphabet: Alphabet,
+) {
+  var rng = random.new(seed)
+  (count, min_size) = (1 + rng.below(20), 1 + rng.below(6))
+  patterns = samples.patterns(edit rng, alphabet, count, min_size)
+  finder = Finder.compile(patterns.map(bytes => Marker { name: "m", bytes }))
+    else panic("a few short markers fit")
+  data_size = 2 * finder.lookahead + 1 + rng.below(100)
+  geometry = Geometry { data_size, spare_size: rng.below(20), pages_per_block: 1 }
+  data_total = data_size * (1 + rng.below(8))
+
+  // The spare areas hold markers too.
+  var pages = List<u8>()
+  for page in samples.stream(edit rng, alphabet, patterns, data_total).chunks(data_size) {
+    pages.extend(page)
+    pages.append(samples.stream(edit rng, alphabet, patterns, geometry.spare_size))
+  }
+
+  var stripped = Stretch.new()
+  strip_spare(geometry, 0, pages, edit stripped.pending)
+  stripped.search_if_worthwhile(finder)
+  expect Stretch.of_pages(geometry, finder, pages) == stripped
+}
+
+test "markers of one byte leave no joints to search" {
+  expect Stretch.of_pages(tiny, finder_for(["a"]), "bbaaaabbaa") == Stretch {
+    searched: 6,
+    hits: [Hit { data_offset: 2, marker: 0 }, Hit { data_offset: 3, marker: 0 }],
   }
 }
