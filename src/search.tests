@@ -3,7 +3,7 @@ import ./samples { Alphabet }
 
 fn finder_for(patterns: [Str]) -> Finder {
   markers = patterns.map(pattern => Marker { name: pattern, bytes: pattern.bytes })
-  Finder.compile(markers) else panic("a few short markers fit")
+  Finder.compile(markers, :bytes64) else panic("a few short markers fit")
 }
 
 // Returns each hit's data offset and marker.
@@ -44,8 +44,11 @@ fn plain_find_all(patterns: [List<u8>], text: [u8]) -> List<Hit> {
 
 fn expect_plain_hits(patterns: [List<u8>], text: [u8]) {
   markers = patterns.map(bytes => Marker { name: "m", bytes })
-  finder = Finder.compile(markers) else panic("a few short markers fit")
-  expect finder.search(text, text.size) == plain_find_all(patterns, text)
+  expected = plain_find_all(patterns, text)
+  for width in chip.VectorWidth.all {
+    finder = Finder.compile(markers, width) else panic("a few short markers fit")
+    expect finder.search(text, text.size) == expected
+  }
 }
 
 test "the search finds what a plain one does" (seed: u16, alphabet: Alphabet) {

@@ -4,15 +4,18 @@
 // The text is cut into rows of 64 bytes, and those into groups of 64 rows. A group that's one byte
 // over and over, as erased flash is, is skipped. In the other rows, the gram at every odd position
 // is tested against a Bloom filter. Either an anchor starts at such a position or its second byte
-// does, so the filter has two grams for each marker.
+// does, so the filter has two grams for each marker. If there are few markers, buckets.stet first
+// picks the rows that are worth testing.
+import chip
 import masks
 import cpu/simd
 import cpu/simd512
 import ./anchors { Anchors, Gram, gram_size }
+import ./buckets { Buckets }
 import ./search { Hit }
 
-const row_size = 64
-const row_reach = row_size + gram_size - 1  // The bytes that a row's grams are made of.
+pub const row_size = 64
+pub const row_reach = row_size + gram_size - 1  // The bytes that a row's grams are made of.
 const group_rows = 64
 
 // A gram's first three bytes choose a word of the filter, and each of its four bytes chooses a bit
@@ -25,10 +28,15 @@ const bit_for: [u8; 16] = [1, 2, 4, 8, 16, 32, 64, 128, 1, 2, 4, 8, 16, 32, 64, 
 // The multiplier's low byte is 0, so the gram's last byte is shifted out.
 inline fn word_for(gram: Gram) -> u32 { (gram *% 0x9e37_7900) >> (32 - filter_bits) }
 
-pub type Sieve { anchors: Anchors, filter: Box<Filter> }
+pub type Sieve { anchors: Anchors, filter: Box<Filter>, buckets: Buckets? }
 
-pub fn Sieve.new(marker_count: Size) -> Sieve {
-  Sieve { anchors: Anchors.new(marker_count), filter: Box.of([0xffff_ffff; 1 << filter_bits]) }
+pub fn Sieve.new(marker_count: Size, width: chip.VectorWidth) -> Sieve {
+  Sieve {
+    anchors: Anchors.new(marker_count),
+    filter: Box.of([0xffff_ffff; 1 << filter_bits]),
+    // With narrower vectors, the buckets take longer than the filter that they would save.
+    buckets: if width is :bytes64 { Buckets.new() } else { none },
+  }
 }
 
 // Returns false if the marker has to be searched for in another way.
@@ -36,6 +44,11 @@ pub fn Sieve.add(edit self, marker: Size, bytes: [u8]) -> Bool {
   anchor_at = @anchors.add(marker, bytes) else return false
   @admit(bytes[anchor_at..].first_items(gram_size))
   @admit(bytes[anchor_at + 1..].first_items(gram_size))
+  if edit @buckets is some(buckets) {
+    buckets.add(bytes[anchor_at..anchor_at + gram_size])
+    if not buckets.is_selective() { @buckets = none }
+  }
+
   true
 }
 
@@ -55,7 +68,9 @@ pub fn Sieve.find_all(self, text: [u8], edit hits: List<Hit>) {
     row_count = min((text.size - at - gram_size + 1) / row_size, group_rows)
     group = text[at..at + row_count * row_size + gram_size - 1]
     if not is_one_byte(group) or @anchors.count_with(group.load_le32(0)) > 0 {
-      var rows = filter_rows(@filter, group, u64.max_value() >> (64 - row_count), edit passed)
+      all_rows = u64.max_value() >> (group_rows - row_count)
+      picked = if @buckets is some(buckets) { buckets.pick_rows(group) } else { all_rows }
+      var rows = filter_rows(@filter, group, picked, edit passed)
       while rows != 0 {
         row = masks.first_set_bit(rows)
         @look_up(text, at + row * row_size, passed[row], edit hits)

@@ -1,0 +1,74 @@
+// A first filter for a short marker list, whose tables fit in registers. It's the Teddy algorithm.
+//
+// Each anchor is put in one of eight buckets. For each of a gram's four bytes, a table gives the
+// buckets in which some anchor has the same low six bits there. A gram can only be an anchor if all
+// four tables agree on a bucket.
+import masks
+import cpu/simd512
+import ./anchors { gram_size }
+import ./sieve { row_reach, row_size }
+
+const bucket_count = 8
+
+pub type Buckets {
+  tables: [[u8; 64]; gram_size] = [[0; 64]; gram_size],
+  // For each bucket and table, how many entries have the bucket's bit.
+  counts: [[Size; gram_size]; bucket_count] = [[0; gram_size]; bucket_count],
+}
+
+pub fn Buckets.new() -> Buckets { Buckets {} }
+
+// Puts the anchor in the bucket where it lets the fewest other grams through.
+pub fn Buckets.add(edit self, anchor: [u8]) {
+  require anchor.size == gram_size
+
+  var best = 0, least_growth = Int.max_value()
+  for bucket in 0..bucket_count {
+    growth = product(@counts_with(bucket, anchor)) - product(@counts[bucket])
+    if growth < least_growth { (best, least_growth) = (bucket, growth) }
+  }
+
+  @counts[best] = @counts_with(best, anchor)
+  for i, byte in anchor { @tables[i][byte & 63] |= u8(1) << best }
+}
+
+// Returns what the bucket's counts would be with the anchor in it.
+fn Buckets.counts_with(self, bucket: Int, anchor: [u8]) -> [Size; gram_size] {
+  var counts = @counts[bucket]
+  for i, byte in anchor {
+    counts[i] += Int(((@tables[i][byte & 63] >> bucket) & 1) == 0)
+  }
+
+  counts
+}
+
+fn product(counts: [Size; gram_size]) -> Int { counts[0] * counts[1] * counts[2] * counts[3] }
+
+// Returns whether at most about half of the rows of random bytes would pass.
+pub fn Buckets.is_selective(self) -> Bool {
+  2 * row_size * @counts.sum(counts => product(counts)) <= 64.pow(gram_size)
+}
+
+// Returns a bit for each of the group's rows, which is set if an anchor may start in it.
+pub simd fn Buckets.pick_rows(self, group: [u8]) -> u64 {
+  simd512.enable()
+  (first, second, third, fourth) = (@tables[0], @tables[1], @tables[2], @tables[3])
+  var picked: u64 = 0, bit: u64 = 1, at: Size = 0
+  while at + row_reach <= group.size {
+    row = group[at..at + row_reach]
+    group.prefetch(at + 8 * row_size)
+    var agreed = [u8(0); row_size]
+    for k in 0..row_size {
+      agreed[k] = first[row[k] & 63]
+        & second[row[k + 1] & 63]
+        & third[row[k + 2] & 63]
+        & fourth[row[k + 3] & 63]
+    }
+
+    picked |= if masks.bitmask_x64(k => agreed[k] != 0) != 0 { bit } else { 0 }
+    bit <<%= 1
+    at += row_size
+  }
+
+  picked
+}
