@@ -39,7 +39,7 @@ fn prepare(options: Options) -> Job fails Failure {
     pages_per_block: options.pages_per_block,
   }
 
-  Job { geometry, markers: listed, finder, piece_size: scan.piece_size_for(geometry) }
+  Job { geometry, markers: listed, finder, piece_size: scan.piece_size_for(geometry, finder) }
 }
 
 fn run(options: Options) fails Failure {

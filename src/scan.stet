@@ -1,34 +1,29 @@
-// Runs the census over a dump: its stretches are searched side by side, and their blocks are
-// printed in order. Each core reads its own stretches of a file, but a pipe is read by one at a
-// time.
+// Runs the census over a dump: its pieces are searched side by side, and their blocks are printed
+// in order. Each core reads its own pieces of a file, but a pipe is read by one at a time.
 import cores
 import io
+import tasks
 import ./census { Census }
 import ./geometry { Geometry, Positive }
 import ./markers { Marker }
 import ./report
+import ./schedule { Outcome, Schedule }
 import ./search { Finder }
 import ./stretch { Stretch }
 
-pub data Job {
-  geometry: Geometry,
-  markers: List<Marker>,
-  finder: Finder,
-  piece_size: Positive,  // How much is read and searched at once.
-}
-
-// A piece should stay in the cache, and it's searched fastest if it's whole pages.
-pub fn piece_size_for(geometry: Geometry) -> Positive {
-  target = 64 * 1024
-  if geometry.page_size() > target { target } else { target.round_up(geometry.page_size()) }
-}
+pub data Job { geometry: Geometry, markers: List<Marker>, finder: Finder, piece_size: Positive }
 
 pub type ScanError = read_failed(io.Error) | write_failed(io.Error)
 
-// A stretch has to be worth handing to another core. Those of a stream are held in memory, so
-// they're shorter.
-const pieces_per_file_stretch = 16
-const pieces_per_stream_stretch = 2
+// A file's census is written this much at a time. A stream's may be slow to come, so it isn't held.
+const write_size = 32 * 1024
+
+// A piece has to be worth handing to another core, and should still fit in its cache. It's searched
+// fastest if it's whole pages, and much longer than any marker.
+pub fn piece_size_for(geometry: Geometry, finder: Finder) -> Positive {
+  target = max(128 * 1024, 4 * finder.lookahead)
+  if geometry.page_size() > target { target } else { target.round_up(geometry.page_size()) }
+}
 
 // Prints the census of a file, or of standard input if there's no path, and returns the dump's
 // size. The totals are printed only if all of the dump was read.
@@ -50,94 +45,122 @@ fn open(path: Path?) -> io.File? fails io.Error {
   if path is some(named) { io.open(named) } else { io.open_stdin() }
 }
 
-fn scan_file(job: Job, file: io.File, size: Size) fails ScanError {
-  stretch_size = job.piece_size * pieces_per_file_stretch
-  (progress, _) = cores.fold_stream(
-    0,
-    (edit start) => if start < size { replace(edit start, start + stretch_size) } else { none },
-    :in_order,
-    Progress.new(job),
-    start => search_in_file(job, file, start, min(start + stretch_size, size)),
-    (edit progress, take stretch) => progress.add(job, stretch),
-  )
+locked port Turns = Schedule { next_turn, hand_in }
 
-  progress.finish(job)
+const turns_changed = tasks.Notify.new()
+
+fn scan_file(job: Job, file: io.File, size: Size) fails ScanError {
+  piece_count = size.ceil_div(job.piece_size)
+  core_count = min(cores.count(), piece_count)
+  with Turns = Schedule.new(piece_count) {
+    cores.each(core_count, core => take_turns(job, file, size, core == 0))
+  }
 }
 
-fn search_in_file(job: Job, file: io.File, start: Size, end: Size) -> Stretch fails ScanError {
-  var stretch = Stretch.new(), buffer = List.filled(job.piece_size, u8(0))
-  for at in start..end by job.piece_size {
-    edit piece = buffer.first_items(end - at)
-    size = file.read_at(at, edit piece) catch e { fail :read_failed(e) }
-    if size < piece.size { fail :read_failed(file.error(:busy)) }  // The file has become shorter.
-    stretch.push(job.geometry, job.finder, at, piece)
-  }
+fn take_turns(job: Job, file: io.File, size: Size, is_leader: Bool) fails ScanError {
+  var buffer = List.filled(job.piece_size, u8(0)), progress = Progress.new(job)
 
-  stretch
+  // The wait is canceled only if the leader has failed.
+  while turns_changed.wait_for_item(() => Turns.next_turn(is_leader)) is :ok(turn) {
+    match take turn {
+      :search(number) => {
+        at = number * job.piece_size
+        Turns.hand_in(number, search_piece(job, file, at, edit buffer.first_items(size - at)))
+        turns_changed.wake_all()
+      }
+      :collect(outcomes) => {
+        turns_changed.wake_all()
+        for outcome in take outcomes { progress.add_outcome(job, outcome) }
+      }
+      :stop => {
+        if is_leader { progress.finish(job) }
+        return
+      }
+    }
+  }
+}
+
+fn search_piece(job: Job, file: io.File, at: Size, edit piece: [u8]) -> Outcome {
+  size = file.read_at(at, edit piece) catch e { return :unreadable(e) }
+  if size < piece.size { return :unreadable(file.error(:busy)) }  // The file has become shorter.
+  :searched(Stretch.of(job.geometry, job.finder, at, piece))
 }
 
 fn scan_stream(job: Job, take dump: io.Reader) -> Size fails ScanError {
   (progress, stream) = cores.fold_stream(
-    Stream { dump, stretch_size: job.piece_size * pieces_per_stream_stretch },
+    Stream { dump, piece_size: job.piece_size },
     Stream.next,
     :in_order,
     Progress.new(job),
-    ((start, bytes)) => search_in_memory(job, start, bytes),
-    (edit progress, take stretch) => progress.add(job, stretch),
+    ((at, piece)) => Stretch.of(job.geometry, job.finder, at, piece),
+    (edit progress, take stretch) => {
+      progress.add(job, stretch)
+      progress.flush()
+    },
   )
 
   progress.finish(job)
   stream.raw_size
 }
 
-fn search_in_memory(job: Job, start: Size, bytes: [u8]) -> Stretch {
-  var stretch = Stretch.new()
-  for at in 0..bytes.size by job.piece_size {
-    stretch.push(job.geometry, job.finder, start + at, bytes[at..].first_items(job.piece_size))
-  }
+type Stream { dump: io.Reader, piece_size: Positive, raw_size: Size = 0, has_ended: Bool = false }
 
-  stretch
-}
-
-type Stream { dump: io.Reader, stretch_size: Positive, raw_size: Size = 0, has_ended: Bool = false }
-
-// Returns the next stretch's raw offset and bytes.
+// Returns the next piece's raw offset and bytes.
 fn Stream.next(edit self) -> (Size, List<u8>)? fails ScanError {
-  var bytes = List<u8>()
-  bytes.reserve(@stretch_size)
-  while bytes.size < @stretch_size and not @has_ended {
+  var piece = List<u8>()
+  piece.reserve(@piece_size)
+  while piece.size < @piece_size and not @has_ended {
     available = @dump.fill(1) catch e { fail :read_failed(e) }
-    size = min(available, @stretch_size - bytes.size)
-    bytes.extend(@dump.buffered()[..size])
+    size = min(available, @piece_size - piece.size)
+    piece.extend(@dump.buffered()[..size])
     @dump.skip(size)
     @has_ended = available == 0
   }
 
-  if bytes.is_empty() { return none }
-  start = @raw_size
-  @raw_size += bytes.size
-  (start, bytes)
+  if piece.is_empty() { return none }
+  at = @raw_size
+  @raw_size += piece.size
+  (at, piece)
 }
 
 // The dump from its start, as far as its stretches have been joined.
-type Progress { so_far: Stretch, census: Census }
+type Progress { so_far: Stretch, census: Census, unwritten: Text = "" }
 
 fn Progress.new(job: Job) -> Progress {
   Progress { so_far: Stretch.new(), census: Census.new(job.geometry, job.markers.size) }
 }
 
-fn Progress.add(edit self, job: Job, take next: Stretch) fails ScanError {
-  @so_far.append(job.finder, next)
-  @print_complete_blocks(job)
+fn Progress.add_outcome(edit self, job: Job, take outcome: Outcome) fails ScanError {
+  match take outcome {
+    :searched(stretch) => {
+      @add(job, stretch)
+      if @unwritten.size >= write_size { @flush() }
+    }
+    :unreadable(e) => {
+      @flush()
+      fail :read_failed(e)
+    }
+  }
 }
 
-fn Progress.print_complete_blocks(edit self, job: Job) fails ScanError {
-  print(report.blocks(job.geometry, job.markers, @census.add(@so_far.take_batch())))
+fn Progress.add(edit self, job: Job, take next: Stretch) {
+  @so_far.append(job.finder, next)
+  @count_hits(job)
+}
+
+fn Progress.count_hits(edit self, job: Job) {
+  @unwritten.add(report.blocks(job.geometry, job.markers, @census.add(@so_far.take_batch())))
+}
+
+fn Progress.flush(edit self) fails ScanError {
+  print(@unwritten)
+  @unwritten.clear()
 }
 
 fn Progress.finish(take self, job: Job) fails ScanError {
   @so_far.finish(job.finder)
-  @print_complete_blocks(job)
+  @count_hits(job)
+  @flush()
   (last_blocks, totals) = @census.finish()
   print(report.blocks(job.geometry, job.markers, last_blocks))
   print(report.summary(job.markers, totals))

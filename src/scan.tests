@@ -2,7 +2,7 @@ import server/scenarios { run_command }
 import ./markers
 import ./model { Layout, Letter, OneToFive, Pattern }
 
-// A real stretch is far larger than a generated dump, so this is a main with smaller pieces. Its
+// A real piece is far larger than a generated dump, so this is a main with smaller pieces. Its
 // arguments are the geometry, the size of a piece, and the dump unless that's on standard input.
 fn scan_in_small_pieces() -> u8 {
   arguments = Env.args()
@@ -50,16 +50,27 @@ test "wherever the dump is cut, the census is the model's" (
   })
 }
 
-test "if one of several cores can't read its stretch, there are no totals" with scenarios {
-  patterns: List<List<u8>> = ["abba".bytes, "ab".bytes]
-  dump = "abbab".repeat(30).bytes
-  expected = model.expected_census(Layout { data_size: 4, spare_size: 1, pages: 3 }, patterns, dump)
-  with_dump(patterns, dump, () => {
-    result = simulate(only: [:error], () => run_command("4 1 3 2 dump"))
+const repeating_dump = "abbab".repeat(12)
+const in_repeating_dump: List<List<u8>> = ["abba".bytes, "ab".bytes]
+
+fn repeating_census() -> Text {
+  layout = Layout { data_size: 4, spare_size: 1, pages: 3 }
+  model.expected_census(layout, in_repeating_dump, repeating_dump)
+}
+
+test "in whatever order the cores run, the census is the same" with scenarios {
+  with_dump(in_repeating_dump, repeating_dump, () => {
+    expect simulate(only: [], () => run_command("4 1 3 7 dump")).stdout == repeating_census()
+  })
+}
+
+test "if one of several cores can't read its piece, there are no totals" with scenarios {
+  with_dump(in_repeating_dump, repeating_dump, () => {
+    result = simulate(only: [:error], () => run_command("4 1 3 7 dump"))
     if result.exit_code == 0 {
-      expect result.stdout == expected
+      expect result.stdout == repeating_census()
     } else {
-      expect expected.starts_with(result.stdout) and not result.stdout.contains("total")
+      expect repeating_census().starts_with(result.stdout) and not result.stdout.contains("total")
     }
   })
 }

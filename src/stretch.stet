@@ -14,17 +14,24 @@ pub type Stretch {
 
 pub fn Stretch.new() -> Stretch { Stretch {} }
 
-// Adds the next piece of the dump, which starts at `raw_offset`.
-pub fn Stretch.push(edit self, geometry: Geometry, finder: Finder, raw_offset: Size, piece: [u8]) {
+// Searches a piece of the dump, which starts at `raw_offset`.
+pub fn Stretch.of(geometry: Geometry, finder: Finder, raw_offset: Size, piece: [u8]) -> Stretch {
   page_size = geometry.page_size()
   is_whole_pages = raw_offset % page_size == 0 and piece.size % page_size == 0 and piece.size > 0
   if is_whole_pages and has_large_pages(geometry, finder) {
-    @append(finder, Stretch.of_pages(geometry, finder, piece))
-  } else {
-    strip_spare(geometry, raw_offset, piece, edit @pending)
-    @search_if_worthwhile(finder)
+    return Stretch.of_pages(geometry, finder, piece)
   }
+
+  var stretch = Stretch {}
+  stretch.pending.reserve(piece.size)
+  strip_spare(geometry, raw_offset, piece, edit stretch.pending)
+  stretch.search_if_worthwhile(finder)
+  stretch.pending = copy stretch.pending[..]  // This frees the room that the whole piece took.
+  stretch
 }
+
+// Returns roughly how many bytes its lists take.
+pub fn Stretch.memory_size(self) -> Size { 16 * @hits.size + @head.size + @pending.size }
 
 // Returns whether searching the spare bytes and the pages' joints is less work than moving the
 // data.

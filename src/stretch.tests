@@ -13,9 +13,7 @@ fn finder_for(patterns: [Str]) -> Finder {
 }
 
 fn stretch_of(finder: Finder, from: Size, to: Size) -> Stretch {
-  var stretch = Stretch.new()
-  stretch.push(tiny, finder, from, dump.bytes[from..to])
-  stretch
+  Stretch.of(tiny, finder, from, dump.bytes[from..to])
 }
 
 test "a stretch keeps the bytes that a marker could share with its neighbors" {

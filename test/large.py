@@ -1,5 +1,5 @@
 #!/usr/bin/env python3
-# Runs the built program on dumps of many stretches, which its cores search at the same time.
+# Runs the built program on dumps of many pieces, which its cores search at the same time.
 import os
 import random
 import subprocess
@@ -58,7 +58,7 @@ def check_many_gigabytes():
     assert printed == report(offsets, pages * page_size, block_count)
 
 
-# The dump has only two byte values, so markers lie across every edge of a stretch.
+# The dump has only two byte values, so markers lie across every edge of a piece.
 def check_dense(data, spare, pages, block_count, sizes):
     page_size = data + spare
     dump = bytes(random.choices(b"\x00\xff", k=block_count * pages * page_size))

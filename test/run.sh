@@ -50,5 +50,12 @@ census dump > /dev/full 2> err || code=$?
 test "$code" = 3
 expect_text err 'the output is incomplete'
 
+# The same, while several cores are reading a file.
+head -c 24000000 /dev/zero > large
+code=0
+census large > /dev/full 2> err || code=$?
+test "$code" = 3
+expect_text err 'the output is incomplete'
+
 expect_exit 0 "$PROGRAM" --help
 expect_text out usage
