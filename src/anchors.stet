@@ -43,8 +43,13 @@ pub fn Anchors.add(edit self, marker: Size, bytes: [u8]) -> Size? {
   if not (gram_size <= bytes.size <= max_marker_size) { return none }
 
   var best: Size? = none, least_cost = Int.max_value()
+  is_one_byte = bytes.all(byte => byte == bytes[0])
   for at in 0..=bytes.size - gram_size {
-    sharing = @count_with(bytes.load_le32(at))
+    // Erased and zeroed flash would match such an anchor everywhere, and the marker nowhere.
+    candidate = bytes.load_le32(at)
+    if candidate == candidate.rotate_left(8) and not is_one_byte { continue }
+
+    sharing = @count_with(candidate)
     cost = commonness(bytes[at..at + gram_size]) + 4 * sharing + Int(at + gram_size == bytes.size)
     if sharing < max_sharing and cost < least_cost { (best, least_cost) = (at, cost) }
   }

@@ -79,3 +79,9 @@ test "markers that are too alike for the sieve are still found" {
   patterns = List.filled_by(12, i => List.filled(4 + i, u8(0)))
   expect_plain_hits(patterns, List.filled(200, 0))
 }
+
+test "a marker that ends like erased flash is found, though the filter passes all of that" {
+  var text = List.filled(1000, u8(0xff))
+  text[each(0, 63, 64, 127, 500, 996)] = 'A'
+  expect_plain_hits([['A', 0xff, 0xff, 0xff], [0xff, 0xff, 0xff, 0xff, 0xff, 'A']], text)
+}

@@ -67,7 +67,7 @@ pub fn Sieve.find_all(self, text: [u8], edit hits: List<Hit>) {
   while at + row_reach <= text.size {
     row_count = min((text.size - at - gram_size + 1) / row_size, group_rows)
     group = text[at..at + row_count * row_size + gram_size - 1]
-    if not is_one_byte(group) or @anchors.count_with(group.load_le32(0)) > 0 {
+    if not @is_blank(group) {
       all_rows = u64.max_value() >> (group_rows - row_count)
       picked = if @buckets is some(buckets) { buckets.pick_rows(group) } else { all_rows }
       var rows = filter_rows(@filter, group, picked, edit passed)
@@ -86,6 +86,8 @@ pub fn Sieve.find_all(self, text: [u8], edit hits: List<Hit>) {
 
 // Looks up the anchors that a row's grams may belong to. `passed` is from `filter_rows`.
 fn Sieve.look_up(self, text: [u8], row_start: Size, passed: u32, edit hits: List<Hit>) {
+  if passed == u32.max_value() and @is_blank(text[row_start..row_start + row_reach]) { return }
+
   var left = u64(passed)
   while left != 0 {
     bit = masks.first_set_bit(left)
@@ -94,6 +96,11 @@ fn Sieve.look_up(self, text: [u8], row_start: Size, passed: u32, edit hits: List
     @anchors.find_at(text, at + 1, edit hits)
     left = masks.clear_first_set_bit(left)
   }
+}
+
+// Returns whether the rows are one byte over and over, and no anchor is made of that byte.
+fn Sieve.is_blank(self, rows: [u8]) -> Bool {
+  is_one_byte(rows) and @anchors.count_with(rows.load_le32(0)) == 0
 }
 
 // Returns whether all of the group's bytes are the same.
