@@ -1,43 +1,83 @@
 // Writes the census as text.
-import ./census { Block, Totals }
+import ./census { Block, Sighting, Totals }
 import ./geometry { Geometry, block_start }
 import ./markers { Marker }
 
-// Returns a heading for each block, and under it a line for each marker that it holds, in the order
-// of the marker list.
-pub fn blocks(geometry: Geometry, markers: [Marker], take complete: List<Block>) -> Text {
-  var out = ""
+// Adds a heading for each block, and under it a line for each marker that it holds, in the order of
+// the marker list.
+pub fn add_blocks(
+  edit out: List<u8>,
+  geometry: Geometry,
+  markers: [Marker],
+  take complete: List<Block>,
+) {
   for edit block in complete {
-    out.add("block {block.number} at ")
+    out.extend("block ")
+    out.extend_number(block.number, 10)
+    out.extend(" at")
     add_offset(edit out, block_start(geometry, block.number))
-    out.add(": {counted(block.sightings.size, "marker")}\n")
+    out.extend(": ")
+    add_counted(edit out, block.sightings.size, "marker")
+    out.push('\n')
 
     // The sort is stable, so each marker's offsets stay in order.
     block.sightings.sort_by_int(sighting => sighting.marker)
-    for group in block.sightings.chunks_by(sighting => sighting.marker) {
-      out.add("  {markers[group[0].marker].name} {group.size}:")
-      for sighting in group {
-        out.push(' ')
-        add_offset(edit out, sighting.raw_offset)
-      }
-
-      out.push('\n')
-    }
+    add_sightings(edit out, markers, block.sightings)
   }
-
-  out
 }
 
-// Returns the dump's total, and then each marker's, even if that's 0.
-pub fn summary(markers: [Marker], totals: Totals) -> Text {
-  var out = "total: {counted(totals.hits, "marker")} in {counted(totals.blocks, "block")}\n"
-  for i, marker in markers { out.add("  {marker.name} {totals.by_marker[i]}\n") }
-  out
+fn add_sightings(edit out: List<u8>, markers: [Marker], sightings: [Sighting]) {
+  var start: Size = 0
+  while start < sightings.size {
+    marker = sightings[start].marker
+    var end = start + 1
+    while end < sightings.size and sightings[end].marker == marker { end += 1 }
+
+    out.extend("  ")
+    out.extend(markers[marker].name)
+    out.push(' ')
+    out.extend_number(end - start, 10)
+    out.push(':')
+    for sighting in sightings[start..end] { add_offset(edit out, sighting.raw_offset) }
+    out.push('\n')
+    start = end
+  }
 }
 
-fn add_offset(edit out: Text, raw_offset: Int) { out.add("0x{raw_offset.hex(1)}") }
+// Adds the dump's total, and then each marker's, even if that's 0.
+pub fn add_summary(edit out: List<u8>, markers: [Marker], totals: Totals) {
+  out.extend("total: ")
+  add_counted(edit out, totals.hits, "marker")
+  out.extend(" in ")
+  add_counted(edit out, totals.blocks, "block")
+  out.push('\n')
+  for i, marker in markers { out.extend("  {marker.name} {totals.by_marker[i]}\n") }
+}
+
+// Adds a space and the offset in hex. It writes 16 digits, with the real ones first, and then drops
+// the rest.
+inline fn add_offset(edit out: List<u8>, raw_offset: Int) {
+  digit_count = (u64(raw_offset) | 1).bit_width().ceil_div(4)
+  digits = u64(raw_offset) << (64 - 4 * digit_count)
+  out.extend(" 0x")
+  out.put_be64(hex_digits(u32(digits >> 32)))
+  out.put_be64(hex_digits(u32.wrap(digits)))
+  out.truncate(out.size - 16 + digit_count)
+}
+
+// Returns the number's eight hex digits, one in each byte.
+fn hex_digits(number: u32) -> u64 {
+  halves = (u64(number) | (u64(number) << 16)) & 0x0000_ffff_0000_ffff
+  bytes = (halves | (halves << 8)) & 0x00ff_00ff_00ff_00ff
+  nibbles = (bytes | (bytes << 4)) & 0x0f0f_0f0f_0f0f_0f0f
+  is_letter = ((nibbles + 0x0606_0606_0606_0606) >> 4) & 0x0101_0101_0101_0101
+  nibbles + 0x3030_3030_3030_3030 + is_letter * ('a' - '0' - 10)
+}
 
 // Int.with_noun would put commas in the number, which scripts would trip over.
-fn counted(count: Size, noun: Str) -> Text {
-  if count == 1 { "1 {noun}" } else { "{count} {noun}s" }
+fn add_counted(edit out: List<u8>, count: Size, noun: Str) {
+  out.extend_number(count, 10)
+  out.push(' ')
+  out.extend(noun)
+  if count != 1 { out.push('s') }
 }

@@ -6,6 +6,26 @@ const typical = Geometry { data_size: 2048, spare_size: 64, pages_per_block: 64 
 const listed: List<Marker> =
   ["header", "bad", "wear"].map(name => Marker { name, bytes: name.bytes })
 
+fn blocks(geometry: Geometry, markers: [Marker], take complete: List<Block>) -> Text {
+  var out = List<u8>()
+  add_blocks(edit out, geometry, markers, complete)
+  out.utf8_lossy()
+}
+
+fn summary(markers: [Marker], totals: Totals) -> Text {
+  var out = List<u8>()
+  add_summary(edit out, markers, totals)
+  out.utf8_lossy()
+}
+
+test "an offset of any length is written as std would write it" (bits: u64) {
+  for shift in 1..64 {
+    var out: List<u8> = "at".bytes
+    add_offset(edit out, Int(bits >> shift))
+    expect out == "at 0x{(bits >> shift).hex(1)}".bytes
+  }
+}
+
 test "offsets are grouped by marker, and the totals name every marker" {
   hits = [(16, 2), (32, 0), (2048, 2), (262_144, 0)].map(((data_offset, marker)) => Hit {
     data_offset,

@@ -124,7 +124,7 @@ fn Stream.next(edit self) -> (Size, List<u8>)? fails ScanError {
 }
 
 // The dump from its start, as far as its stretches have been joined.
-type Progress { so_far: Stretch, census: Census, unwritten: Text = "" }
+type Progress { so_far: Stretch, census: Census, unwritten: List<u8> = [] }
 
 fn Progress.new(job: Job) -> Progress {
   Progress { so_far: Stretch.new(), census: Census.new(job.geometry, job.markers.size) }
@@ -149,7 +149,8 @@ fn Progress.add(edit self, job: Job, take next: Stretch) {
 }
 
 fn Progress.count_hits(edit self, job: Job) {
-  @unwritten.add(report.blocks(job.geometry, job.markers, @census.add(@so_far.take_batch())))
+  complete = @census.add(@so_far.take_batch())
+  report.add_blocks(edit @unwritten, job.geometry, job.markers, complete)
 }
 
 fn Progress.flush(edit self) fails ScanError {
@@ -160,12 +161,12 @@ fn Progress.flush(edit self) fails ScanError {
 fn Progress.finish(take self, job: Job) fails ScanError {
   @so_far.finish(job.finder)
   @count_hits(job)
-  @flush()
   (last_blocks, totals) = @census.finish()
-  print(report.blocks(job.geometry, job.markers, last_blocks))
-  print(report.summary(job.markers, totals))
+  report.add_blocks(edit @unwritten, job.geometry, job.markers, last_blocks)
+  report.add_summary(edit @unwritten, job.markers, totals)
+  print(@unwritten)
 }
 
-fn print(text: Str) fails ScanError {
+fn print(text: [u8]) fails ScanError {
   io.write_stdout(text) catch e { fail :write_failed(e) }
 }

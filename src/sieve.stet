@@ -88,14 +88,22 @@ pub fn Sieve.find_all(self, text: [u8], edit hits: List<Hit>) {
 fn Sieve.look_up(self, text: [u8], row_start: Size, passed: u32, edit hits: List<Hit>) {
   if passed == u32.max_value() and @is_blank(text[row_start..row_start + row_reach]) { return }
 
-  var left = u64(passed)
+  // Going from left to right leaves the hits nearly sorted.
+  var left = u64(spread(u16.wrap(passed)) | (spread(u16(passed >> 16)) << 1))
   while left != 0 {
-    bit = masks.first_set_bit(left)
-    at = row_start + bit % 16 * 4 + bit / 16 * 2
+    at = row_start + 2 * masks.first_set_bit(left)
     @anchors.find_at(text, at, edit hits)
     @anchors.find_at(text, at + 1, edit hits)
     left = masks.clear_first_set_bit(left)
   }
+}
+
+// Moves each bit to twice its position.
+fn spread(bits: u16) -> u32 {
+  by_8 = (u32(bits) | (u32(bits) << 8)) & 0x00ff_00ff
+  by_4 = (by_8 | (by_8 << 4)) & 0x0f0f_0f0f
+  by_2 = (by_4 | (by_4 << 2)) & 0x3333_3333
+  (by_2 | (by_2 << 1)) & 0x5555_5555
 }
 
 // Returns whether the rows are one byte over and over, and no anchor is made of that byte.
