@@ -25,11 +25,14 @@ type Entry {
   anchor_at: u8,
 }
 
-pub type Anchors { slots: List<Link>, entries: List<Entry> = [], bytes: List<u8> = [] }
+// Each anchor in a slot sets one bit of its `signs`, so nearly every lookup that would find nothing
+// ends there. A table with many more slots would do that too, but wouldn't stay in the cache.
+type Slot { signs: u32 = 0, first: Link = 0 }
 
-// Most slots stay empty, so that a lookup that finds nothing is a well predicted branch.
+pub type Anchors { slots: List<Slot>, entries: List<Entry> = [], bytes: List<u8> = [] }
+
 pub fn Anchors.new(marker_count: Size) -> Anchors {
-  Anchors { slots: List.filled(8 * marker_count + 1024, 0) }
+  Anchors { slots: List.filled(marker_count + 64, Slot {}) }
 }
 
 pub fn Anchors.is_empty(self) -> Bool { @entries.is_empty() }
@@ -37,6 +40,8 @@ pub fn Anchors.is_empty(self) -> Bool { @entries.is_empty() }
 fn Anchors.slot_of(self, gram: Gram) -> Int {
   Int((u64(gram *% mixer) << 32).mul_high(u64(@slots.size)))
 }
+
+fn sign_of(gram: Gram) -> u32 { u32(1) << (((gram *% mixer) >> 11) & 31) }
 
 // Returns where the marker's anchor starts, or none if it has to be searched for in another way.
 pub fn Anchors.add(edit self, marker: Size, bytes: [u8]) -> Size? {
@@ -50,17 +55,19 @@ pub fn Anchors.add(edit self, marker: Size, bytes: [u8]) -> Size? {
     if candidate == candidate.rotate_left(8) and not is_one_byte { continue }
 
     sharing = @count_with(candidate)
-    cost = commonness(bytes[at..at + gram_size]) + 4 * sharing + Int(at + gram_size == bytes.size)
+    cost =
+      commonness(bytes[at..at + gram_size]) + 4 * sharing + 3 * Int(at + gram_size == bytes.size)
     if sharing < max_sharing and cost < least_cost { (best, least_cost) = (at, cost) }
   }
 
   anchor_at = try best
   link = try Link.of(@entries.size + 1)
   gram = bytes.load_le32(anchor_at)
-  slot = @slot_of(gram)
+  edit slot = @slots[@slot_of(gram)]
+  slot.signs |= sign_of(gram)
   @entries.push(Entry {
     gram,
-    next: replace(edit @slots[slot], link),
+    next: replace(edit slot.first, link),
     marker,
     bytes_at: @bytes.size,
     size: u16(bytes.size),
@@ -83,7 +90,7 @@ fn commonness(bytes: [u8]) -> Int {
 
 // Returns how many markers have this anchor.
 pub fn Anchors.count_with(self, gram: Gram) -> Int {
-  var count = 0, link = @slots[@slot_of(gram)]
+  var count = 0, link = @slots[@slot_of(gram)].first
   while link != 0 {
     entry = @entries[link - 1]
     count += Int(entry.gram == gram)
@@ -95,8 +102,11 @@ pub fn Anchors.count_with(self, gram: Gram) -> Int {
 
 // Adds a hit for each marker that's in the text with its anchor at `at`.
 pub inline fn Anchors.find_at(self, text: [u8], at: Size, edit hits: List<Hit>) {
-  gram = text.load_le32(at)
-  var link = @slots[@slot_of(gram)]
+  gram = text.le32(at) else return
+  slot = @slots[@slot_of(gram)]
+  if (slot.signs & sign_of(gram)) == 0 { return }
+
+  var link = slot.first
   while link != 0 {
     entry = @entries[link - 1]
     start = at - entry.anchor_at

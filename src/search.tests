@@ -85,3 +85,8 @@ test "a marker that ends like erased flash is found, though the filter passes al
   text[each(0, 63, 64, 127, 500, 996)] = 'A'
   expect_plain_hits([['A', 0xff, 0xff, 0xff], [0xff, 0xff, 0xff, 0xff, 0xff, 'A']], text)
 }
+
+test "the padding after the last row is never part of a marker" {
+  text = concat([List.filled(each(0, 59, 60, 61, 62, 63, 64), u8('-')), "A\0\0\0"])
+  expect_plain_hits([[0, 0, 0, 0], ['A', 0, 0, 0], ['A', 0, 0, 0, 0]], text)
+}

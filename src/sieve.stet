@@ -67,27 +67,42 @@ pub fn Sieve.find_all(self, text: [u8], edit hits: List<Hit>) {
   while at + row_reach <= text.size {
     row_count = min((text.size - at - gram_size + 1) / row_size, group_rows)
     group = text[at..at + row_count * row_size + gram_size - 1]
-    if not @is_blank(group) {
-      all_rows = u64.max_value() >> (group_rows - row_count)
-      picked = if @buckets is some(buckets) { buckets.pick_rows(group) } else { all_rows }
-      var rows = filter_rows(@filter, group, picked, edit passed)
-      while rows != 0 {
-        row = masks.first_set_bit(rows)
-        @look_up(text, at + row * row_size, passed[row], edit hits)
-        rows = masks.clear_first_set_bit(rows)
-      }
-    }
-
+    @find_in_group(text, at, group, edit passed, edit hits)
     at += row_count * row_size
   }
 
-  for rest in at..text.size - gram_size + 1 { @anchors.find_at(text, rest, edit hits) }
+  // The padding can't make a hit, since markers are compared with the text itself.
+  var last_row = [u8(0); row_reach]
+  last_row[..text.size - at].copy_from(text[at..])
+  @find_in_group(text, at, last_row, edit passed, edit hits)
+}
+
+// Finds the markers whose anchors start in the group's rows, which are those of the text at
+// `start`.
+inline fn Sieve.find_in_group(
+  self,
+  text: [u8],
+  start: Size,
+  group: [u8],
+  edit passed: [u32; group_rows],
+  edit hits: List<Hit>,
+) {
+  if @is_blank(group) { return }
+
+  all_rows = u64.max_value() >> (group_rows - group.size / row_size)
+  picked = if @buckets is some(buckets) { buckets.pick_rows(group) } else { all_rows }
+  var rows = filter_rows(@filter, group, picked, edit passed)
+  while rows != 0 {
+    row = masks.first_set_bit(rows)
+    rows = masks.clear_first_set_bit(rows)
+    at = row * row_size
+    if passed[row] == u32.max_value() and @is_blank(group[at..at + row_reach]) { continue }
+    @look_up(text, start + at, passed[row], edit hits)
+  }
 }
 
 // Looks up the anchors that a row's grams may belong to. `passed` is from `filter_rows`.
 fn Sieve.look_up(self, text: [u8], row_start: Size, passed: u32, edit hits: List<Hit>) {
-  if passed == u32.max_value() and @is_blank(text[row_start..row_start + row_reach]) { return }
-
   // Going from left to right leaves the hits nearly sorted.
   var left = u64(spread(u16.wrap(passed)) | (spread(u16(passed >> 16)) << 1))
   while left != 0 {
@@ -139,6 +154,7 @@ simd fn filter_rows(filter: Filter, group: [u8], rows: u64, edit passed: [u32; g
   while left != 0 {
     row = masks.first_set_bit(left)
     bytes = group[row * row_size..row * row_size + row_reach]
+    group.prefetch((row + 8) * row_size)
     bits = filter_grams(filter, bytes[1..]) | (filter_grams(filter, bytes[3..]) << 16)
     passed[row] = bits
     kept |= u64(bits != 0) << row
