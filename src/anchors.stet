@@ -32,7 +32,9 @@ type Slot { signs: u32 = 0, first: Link = 0 }
 pub type Anchors { slots: List<Slot>, entries: List<Entry> = [], bytes: List<u8> = [] }
 
 pub fn Anchors.new(marker_count: Size) -> Anchors {
-  Anchors { slots: List.filled(marker_count + 64, Slot {}) }
+  var anchors = Anchors { slots: List.filled(marker_count + 64, Slot {}) }
+  anchors.entries.reserve(marker_count)
+  anchors
 }
 
 pub fn Anchors.is_empty(self) -> Bool { @entries.is_empty() }

@@ -21,7 +21,7 @@ const write_size = 32 * 1024
 // A piece has to be worth handing to another core, and should still fit in its cache. It's searched
 // fastest if it's whole pages, and much longer than any marker.
 pub fn piece_size_for(geometry: Geometry, finder: Finder) -> Positive {
-  target = max(128 * 1024, 4 * finder.lookahead)
+  target = max(256 * 1024, 4 * finder.lookahead)
   if geometry.page_size() > target { target } else { target.round_up(geometry.page_size()) }
 }
 

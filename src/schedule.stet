@@ -7,7 +7,7 @@
 import io
 import ./stretch { Stretch }
 
-const max_held_bytes = 256 * 1024
+const max_held_bytes = 512 * 1024
 
 pub type Outcome = searched(Stretch) | unreadable(io.Error)
 
@@ -56,6 +56,7 @@ fn Schedule.collect(edit self) -> List<Outcome> {
   ready
 }
 
+// Even a piece with no hits has room for some.
 fn memory_size(outcome: Outcome) -> Size {
-  256 + if outcome is :searched(stretch) { stretch.memory_size() } else { 0 }
+  2048 + if outcome is :searched(stretch) { stretch.memory_size() } else { 0 }
 }

@@ -41,6 +41,9 @@ pub fn Finder.compile(markers: [Marker], width: chip.VectorWidth) -> Finder? {
 // Returns a hit, at its position in the text, for each occurrence, in no particular order.
 pub fn Finder.find_all(self, text: [u8]) -> List<Hit> {
   var hits = List<Hit>()
+
+  // Another core frees this, and its allocator keeps blocks of each size it sees.
+  hits.reserve(128)
   @sieve.find_all(text, edit hits)
   if @automaton is some(automaton) {
     automaton.searcher.each_end(text, (end, needle) => {

@@ -55,14 +55,16 @@ fn Stretch.of_pages(geometry: Geometry, finder: Finder, pages: [u8]) -> Stretch 
     joints.extend(pages[page + page_size..page + page_size + lookahead])
   }
 
-  var hits = List<Hit>()
-  for hit in finder.find_all(pages) {
-    (page, column) = (hit.data_offset / page_size, hit.data_offset % page_size)
+  var hits = finder.find_all(pages), kept: Size = 0
+  for i in 0..hits.size {
+    (page, column) = (hits[i].data_offset / page_size, hits[i].data_offset % page_size)
     if column < tail_start {
-      hits.push(Hit { ..hit, data_offset: page * data_size + column })
+      hits[kept] = Hit { ..hits[i], data_offset: page * data_size + column }
+      kept += 1
     }
   }
 
+  hits.truncate(kept)
   for hit in finder.find_all(joints) {
     (page, at) = (hit.data_offset / (2 * lookahead), hit.data_offset % (2 * lookahead))
     if at < lookahead {
