@@ -39,6 +39,12 @@ pub fn Anchors.new(marker_count: Size) -> Anchors {
 
 pub fn Anchors.is_empty(self) -> Bool { @entries.is_empty() }
 
+// Returns whether many of the markers had to share an anchor. They're then made of a few common
+// parts, as phrases are, and a dump that's made of those too would have anchors almost everywhere.
+pub fn Anchors.is_crowded(self) -> Bool {
+  @entries.count(entry => @count_with(entry.gram) > 1) > 16 + @entries.size / 4
+}
+
 fn Anchors.slot_of(self, gram: Gram) -> Int {
   Int((u64(gram *% mixer) << 32).mul_high(u64(@slots.size)))
 }

@@ -32,6 +32,10 @@ pub fn Finder.compile(markers: [Marker], width: chip.VectorWidth) -> Finder? {
     lookahead = max(lookahead, marker.bytes.size - 1)
   }
 
+  if sieve.is_crowded() {
+    (sieve, others) = (Sieve.new(0, width), List.filled_by(markers.size, i => i))
+  }
+
   if others.is_empty() { return Finder { sieve, automaton: none, lookahead } }
   needles = others.map(i => markers[i].bytes[..])
   searcher = try multi_search.compile(needles, :overlapping, ignore_case: false)

@@ -90,3 +90,10 @@ test "the padding after the last row is never part of a marker" {
   text = concat([List.filled(each(0, 59, 60, 61, 62, 63, 64), u8('-')), "A\0\0\0"])
   expect_plain_hits([[0, 0, 0, 0], ['A', 0, 0, 0], ['A', 0, 0, 0, 0]], text)
 }
+
+test "a list in which most markers would share an anchor is left to the automaton" {
+  patterns = List.filled_by(32, i => List.filled_by(6, k => u8('a' + ((i >> k) & 1))))
+  finder = Finder.compile(patterns.map(bytes => Marker { name: "m", bytes }), :bytes64)
+  expect finder?.automaton?.markers.size == 32
+  expect_plain_hits(patterns, patterns.flatten())
+}

@@ -52,6 +52,8 @@ pub fn Sieve.add(edit self, marker: Size, bytes: [u8]) -> Bool {
   true
 }
 
+pub fn Sieve.is_crowded(self) -> Bool { @anchors.is_crowded() }
+
 // Lets a gram through the filter. If only three bytes are given, any fourth may follow them.
 fn Sieve.admit(edit self, bytes: [u8]) {
   var bits = [u8(0xff); gram_size]
