@@ -31,7 +31,7 @@ type Failure = partial_block(Text) | bad_input(Text) | lost_output(Text)
 fn prepare(options: Options) -> Job fails Failure {
   text = io.read(options.markers.path()) catch e { fail :bad_input("{e}") }
   listed = markers.parse(text) catch e { fail :bad_input("{options.markers.text()}: {e}") }
-  finder = Finder.compile(listed, Chip.vector_width())
+  finder = Finder.compile(listed)
     else fail :bad_input("{options.markers.text()}: the markers are too long to search for")
   geometry = Geometry {
     data_size: options.data_size,

@@ -15,7 +15,7 @@ fn scan_in_small_pieces() -> u8 {
       pages_per_block: numbers[2],
     },
     markers: listed,
-    finder: Finder.compile(listed, :bytes64) else panic("a few short markers fit"),
+    finder: Finder.compile(listed) else panic("a few short markers fit"),
     piece_size: numbers[3],
   }
 

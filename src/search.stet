@@ -2,7 +2,6 @@
 //
 // The sieve takes nearly all markers. Those that don't suit it go to an Aho-Corasick automaton,
 // which is several times slower, but takes time in proportion to the text whatever the markers are.
-import chip
 import extra/multi_search
 import ./markers { Marker }
 import ./sieve { Sieve }
@@ -25,15 +24,15 @@ pub type Finder {
 }
 
 // Returns none if the markers are too long for the search's tables.
-pub fn Finder.compile(markers: [Marker], width: chip.VectorWidth) -> Finder? {
-  var sieve = Sieve.new(markers.size, width), others = List<Size>(), lookahead: Size = 0
+pub fn Finder.compile(markers: [Marker]) -> Finder? {
+  var sieve = Sieve.new(markers.size), others = List<Size>(), lookahead: Size = 0
   for i, marker in markers {
     if not sieve.add(i, marker.bytes) { others.push(i) }
     lookahead = max(lookahead, marker.bytes.size - 1)
   }
 
   if sieve.is_crowded() {
-    (sieve, others) = (Sieve.new(0, width), List.filled_by(markers.size, i => i))
+    (sieve, others) = (Sieve.new(0), List.filled_by(markers.size, i => i))
   }
 
   if others.is_empty() { return Finder { sieve, automaton: none, lookahead } }

@@ -3,7 +3,7 @@ import ./samples { Alphabet }
 
 fn finder_for(patterns: [Str]) -> Finder {
   markers = patterns.map(pattern => Marker { name: pattern, bytes: pattern.bytes })
-  Finder.compile(markers, :bytes64) else panic("a few short markers fit")
+  Finder.compile(markers) else panic("a few short markers fit")
 }
 
 // Returns each hit's data offset and marker.
@@ -42,11 +42,17 @@ fn plain_find_all(patterns: [List<u8>], text: [u8]) -> List<Hit> {
   hits
 }
 
+// These never occur, and are too many for the buckets, so the sieve has to do without those.
+fn absent_patterns() -> List<List<u8>> {
+  var rng = random.new(1 << 20)
+  List.filled_by(200, _ => samples.bytes_from(edit rng, :any_byte, 6))
+}
+
 fn expect_plain_hits(patterns: [List<u8>], text: [u8]) {
-  markers = patterns.map(bytes => Marker { name: "m", bytes })
   expected = plain_find_all(patterns, text)
-  for width in chip.VectorWidth.all {
-    finder = Finder.compile(markers, width) else panic("a few short markers fit")
+  for listed in [patterns.list(), patterns.list() + absent_patterns()] {
+    finder = Finder.compile(listed.map(bytes => Marker { name: "m", bytes }))
+      else panic("a few short markers fit")
     expect finder.search(text, text.size) == expected
   }
 }
@@ -93,7 +99,7 @@ test "the padding after the last row is never part of a marker" {
 
 test "a list in which most markers would share an anchor is left to the automaton" {
   patterns = List.filled_by(32, i => List.filled_by(6, k => u8('a' + ((i >> k) & 1))))
-  finder = Finder.compile(patterns.map(bytes => Marker { name: "m", bytes }), :bytes64)
+  finder = Finder.compile(patterns.map(bytes => Marker { name: "m", bytes }))
   expect finder?.automaton?.markers.size == 32
   expect_plain_hits(patterns, patterns.flatten())
 }

@@ -6,7 +6,6 @@
 // is tested against a Bloom filter. Either an anchor starts at such a position or its second byte
 // does, so the filter has two grams for each marker. If there are few markers, buckets.stet first
 // picks the rows that are worth testing.
-import chip
 import masks
 import cpu/simd
 import cpu/simd512
@@ -30,12 +29,11 @@ inline fn word_for(gram: Gram) -> u32 { (gram *% 0x9e37_7900) >> (32 - filter_bi
 
 pub type Sieve { anchors: Anchors, filter: Box<Filter>, buckets: Buckets? }
 
-pub fn Sieve.new(marker_count: Size, width: chip.VectorWidth) -> Sieve {
+pub fn Sieve.new(marker_count: Size) -> Sieve {
   Sieve {
     anchors: Anchors.new(marker_count),
     filter: Box.of([0xffff_ffff; 1 << filter_bits]),
-    // With narrower vectors, the buckets take longer than the filter that they would save.
-    buckets: if width is :bytes64 { Buckets.new() } else { none },
+    buckets: Buckets.new(),
   }
 }
 

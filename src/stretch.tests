@@ -9,7 +9,7 @@ const dump = "abc--def--ghi--jkl--mn"
 
 fn finder_for(patterns: [Str]) -> Finder {
   markers = patterns.map(pattern => Marker { name: pattern, bytes: pattern.bytes })
-  Finder.compile(markers, :bytes64) else panic("a few short markers fit")
+  Finder.compile(markers) else panic("a few short markers fit")
 }
 
 fn stretch_of(finder: Finder, from: Size, to: Size) -> Stretch {
@@ -57,7 +57,7 @@ test "pages that are searched in place give what their stripped data does" (
   var rng = random.new(seed)
   (count, min_size) = (1 + rng.below(20), 1 + rng.below(6))
   patterns = samples.patterns(edit rng, alphabet, count, min_size)
-  finder = Finder.compile(patterns.map(bytes => Marker { name: "m", bytes }), :bytes64)
+  finder = Finder.compile(patterns.map(bytes => Marker { name: "m", bytes }))
     else panic("a few short markers fit")
   data_size = 2 * finder.lookahead + 1 + rng.below(100)
   geometry = Geometry { data_size, spare_size: rng.below(20), pages_per_block: 1 }
