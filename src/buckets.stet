@@ -4,7 +4,6 @@
 // buckets in which some anchor has the same low six bits there. A gram can only be an anchor if all
 // four tables agree on a bucket.
 import masks
-import cpu/simd512
 import ./anchors { gram_size }
 import ./sieve { row_reach, row_size }
 
@@ -51,7 +50,6 @@ pub fn Buckets.is_selective(self) -> Bool {
 
 // Returns a bit for each of the group's rows, which is set if an anchor may start in it.
 pub simd fn Buckets.pick_rows(self, group: [u8]) -> u64 {
-  simd512.enable()
   (first, second, third, fourth) = (@tables[0], @tables[1], @tables[2], @tables[3])
   var picked: u64 = 0, bit: u64 = 1, at: Size = 0
   while at + row_reach <= group.size {

@@ -7,8 +7,6 @@
 // does, so the filter has two grams for each marker. If there are few markers, buckets.stet first
 // picks the rows that are worth testing.
 import masks
-import cpu/simd
-import cpu/simd512
 import ./anchors { Anchors, Gram, gram_size }
 import ./buckets { Buckets }
 import ./search { Hit }
@@ -130,7 +128,6 @@ fn Sieve.is_blank(self, rows: [u8]) -> Bool {
 simd fn is_one_byte(group: [u8]) -> Bool {
   require group.size >= row_size
 
-  simd512.enable()
   first = group[0]
   last_row = group.last_items(row_size)
   if masks.bitmask_x64(k => last_row[k] != first) != 0 { return false }
@@ -148,8 +145,6 @@ simd fn is_one_byte(group: [u8]) -> Bool {
 // row, `passed` gets 16 bits for the grams at 1, 5, 9 and so on, and then 16 for 3, 7, 11 and so
 // on.
 simd fn filter_rows(filter: Filter, group: [u8], rows: u64, edit passed: [u32; group_rows]) -> u64 {
-  simd512.enable()
-  simd.enable_gathers()
   var left = rows, kept: u64 = 0
   while left != 0 {
     row = masks.first_set_bit(left)
