@@ -5,6 +5,7 @@
 - **Do overlapping occurrences count?** Here each one does, so `aaaa` occurs twice in `aa aa aa`, and a marker inside a longer one is counted as well as the longer one.
 - **Which byte does a marker's raw offset name?** Here it's the first.
 - **What if the dump isn't a whole number of blocks?** That suggests a wrong geometry or a read that was cut short. Here all of it is still scanned and printed, and then the tool warns and exits with 1.
+- **Does streaming the dump once mean one read at a time?** Here it doesn't. Each byte is read once, and a file's pieces are handed out from start to end, but each core reads its own, so neighboring pieces are read at the same time. A pipe or a device is read strictly in order.
 
 ## Rules that must always hold
 1. An offset that I'm given never points into a spare area.
@@ -20,3 +21,4 @@
 - An empty dump has no blocks, and isn't an error.
 - Two markers can't have the same name, or the same bytes, which would count one occurrence twice.
 - A marker list with no markers is refused.
+- A file is read up to the size that it had when it was opened. If it becomes shorter than that, it counts as unreadable.
