@@ -97,7 +97,7 @@ test "the command matches the model" (
     scenarios.write_file("list", model.marker_list(patterns))
     arguments = "-d {layout.data_size} -s {layout.spare_size} -p {layout.pages} -m list -"
     result = run_command(arguments, input: input)
-    expect result.stdout == model.expected_census(layout, patterns, input)
+    expect result.stdout == model.expected_census(layout.geometry(), patterns, input)
     expect result.exit_code == if is_whole { 0 } else { 1 }
   })
 }

@@ -1,4 +1,5 @@
 // A slow and obvious census, for other tests to compare with. It calls none of the program's code.
+import ./geometry { Geometry }
 
 // A marker has one to six bytes out of only two values, so markers often occur, overlap and nest.
 pub type Letter = a | b
@@ -7,6 +8,10 @@ pub type OneToFive = Int where 1 <= it <= 5
 pub type ZeroToThree = Int where 0 <= it <= 3
 
 pub data Layout { data_size: OneToFive, spare_size: ZeroToThree, pages: OneToFive }
+
+pub fn Layout.geometry(self) -> Geometry {
+  Geometry { data_size: @data_size, spare_size: @spare_size, pages_per_block: @pages }
+}
 
 pub fn bytes_of(letters: [Letter]) -> List<u8> { letters.map(letter => letter.name[0]) }
 
@@ -26,15 +31,15 @@ pub fn marker_list(patterns: [List<u8>]) -> Text {
   list
 }
 
-pub fn expected_census(layout: Layout, patterns: [List<u8>], dump: [u8]) -> Text {
-  block_size = (layout.data_size + layout.spare_size) * layout.pages
+pub fn expected_census(geometry: Geometry, patterns: [List<u8>], dump: [u8]) -> Text {
+  block_size = (geometry.data_size + geometry.spare_size) * geometry.pages_per_block
   var out = "", totals = List.filled(patterns.size, 0), block_count = 0
   for start in 0..dump.size by block_size {
     var lines = "", count = 0
     for i, pattern in patterns {
       var offsets = List<Text>()
       for at in start..min(start + block_size, dump.size) {
-        if occurs_at(layout, pattern, dump, at) { offsets.push("0x{at.to_radix(16, 1)}") }
+        if occurs_at(geometry, pattern, dump, at) { offsets.push("0x{at.to_radix(16, 1)}") }
       }
 
       if offsets.size > 0 { lines.add("  m{i} {offsets.size}: {offsets.join(" ")}\n") }
@@ -53,11 +58,11 @@ pub fn expected_census(layout: Layout, patterns: [List<u8>], dump: [u8]) -> Text
   out
 }
 
-fn occurs_at(layout: Layout, pattern: [u8], dump: [u8], start: Int) -> Bool {
-  if is_spare(layout, start) { return false }
+fn occurs_at(geometry: Geometry, pattern: [u8], dump: [u8], start: Int) -> Bool {
+  if is_spare(geometry, start) { return false }
   var at = start
   for byte in pattern {
-    while is_spare(layout, at) { at += 1 }
+    while is_spare(geometry, at) { at += 1 }
     if at >= dump.size or dump[at] != byte { return false }
     at += 1
   }
@@ -65,8 +70,8 @@ fn occurs_at(layout: Layout, pattern: [u8], dump: [u8], start: Int) -> Bool {
   true
 }
 
-fn is_spare(layout: Layout, at: Int) -> Bool {
-  at % (layout.data_size + layout.spare_size) >= layout.data_size
+fn is_spare(geometry: Geometry, at: Int) -> Bool {
+  at % (geometry.data_size + geometry.spare_size) >= geometry.data_size
 }
 
 fn plural(count: Int) -> Str {

@@ -1,5 +1,6 @@
 // Generates markers and dumps that are large and varied enough to take every path of the search.
 import random
+import ./geometry { Geometry }
 
 // Few values make markers overlap and share their anchors, and many make the filters rule rows out.
 pub type Alphabet = two_values | text | any_byte
@@ -52,5 +53,34 @@ pub fn stream(
   }
 
   out.truncate(size)
+  out
+}
+
+// Returns whole pages, with a marker at or across each joint. Some spare areas go on with that
+// marker, or lead into it, so that it also lies in the raw bytes. A page has to hold any marker.
+pub fn pages(
+  edit rng: random.Rng,
+  alphabet: Alphabet,
+  markers: [List<u8>],
+  geometry: Geometry,
+  count: Size,
+) -> List<u8> {
+  (data_size, spare_size) = (geometry.data_size, geometry.spare_size)
+  var data = stream(edit rng, alphabet, markers, count * data_size), out = List<u8>()
+  for joint in data_size..=count * data_size by data_size {
+    if joint < data.size {
+      marker = markers[rng.below(markers.size)]
+      at = joint - rng.below(marker.size + 1)
+      data[at..at + marker.size].copy_from(marker)
+    }
+
+    out.extend(data[joint - data_size..joint])
+    match rng.below(3) {
+      0 if joint + spare_size <= data.size => out.extend(data[joint..joint + spare_size])
+      1 if joint >= spare_size => out.extend(data[joint - spare_size..joint])
+      else => out.append(stream(edit rng, alphabet, markers, spare_size))
+    }
+  }
+
   out
 }

@@ -1,6 +1,8 @@
+import random
 import server/scenarios { run_command }
 import ./markers
 import ./model { Layout, Letter, OneToFive, Pattern }
+import ./samples { Alphabet }
 
 // A real piece is far larger than a generated dump, so this is a main with smaller pieces. Its
 // arguments are the geometry, the size of a piece, and the dump unless that's on standard input.
@@ -42,8 +44,39 @@ test "wherever the dump is cut, the census is the model's" (
 ) with scenarios {
   patterns = model.distinct_patterns(first, others)
   dump = model.bytes_of(letters)
-  expected = scenarios.CommandResult { stdout: model.expected_census(layout, patterns, dump) }
+  expected = scenarios.CommandResult {
+    stdout: model.expected_census(layout.geometry(), patterns, dump),
+  }
+
   arguments = "{layout.data_size} {layout.spare_size} {layout.pages} {piece_size}"
+  with_dump(patterns, dump, () => {
+    expect run_command("{arguments} dump") == expected
+    expect run_command(arguments, input: dump) == expected
+  })
+}
+
+// The pieces are whole pages, which are searched where they lie. A last one that's cut short isn't.
+test "with pages as large as a real chip's, the census is the model's" (
+  seed: u16,
+  alphabet: Alphabet,
+  is_cut_short: Bool,
+) with scenarios {
+  var rng = random.new(seed)
+  (count, min_size) = (1 + rng.below(6), 1 + rng.below(6))
+  patterns = samples.patterns(edit rng, alphabet, count, min_size)
+  geometry = Geometry {
+    data_size: 512,
+    spare_size: rng.below(33),
+    pages_per_block: 1 + rng.below(3),
+  }
+
+  page_count = 1 + rng.below(6)
+  var dump = samples.pages(edit rng, alphabet, patterns, geometry, page_count)
+  if is_cut_short { dump.truncate(dump.size - rng.below(geometry.page_size())) }
+
+  piece_size = geometry.page_size() * (1 + rng.below(3))
+  expected = scenarios.CommandResult { stdout: model.expected_census(geometry, patterns, dump) }
+  arguments = "512 {geometry.spare_size} {geometry.pages_per_block} {piece_size}"
   with_dump(patterns, dump, () => {
     expect run_command("{arguments} dump") == expected
     expect run_command(arguments, input: dump) == expected
@@ -54,8 +87,8 @@ const repeating_dump = "abbab".repeat(12)
 const in_repeating_dump: List<List<u8>> = ["abba".bytes, "ab".bytes]
 
 fn repeating_census() -> Text {
-  layout = Layout { data_size: 4, spare_size: 1, pages: 3 }
-  model.expected_census(layout, in_repeating_dump, repeating_dump)
+  geometry = Geometry { data_size: 4, spare_size: 1, pages_per_block: 3 }
+  model.expected_census(geometry, in_repeating_dump, repeating_dump)
 }
 
 test "in whatever order the cores run, the census is the same" with scenarios {
