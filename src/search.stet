@@ -25,6 +25,10 @@ pub type Finder {
 
 // Returns none if the markers are too long for the search's tables.
 pub fn Finder.compile(markers: [Marker]) -> Finder? {
+  claim if result is some(finder) {
+    every marker in markers { marker.bytes.size <= finder.lookahead + 1 }
+  }
+
   var sieve = Sieve.new(markers.size), others = List<Size>(), lookahead: Size = 0
   for i, marker in markers {
     if not sieve.add(i, marker.bytes) { others.push(i) }

@@ -12,10 +12,17 @@ pub type Stretch {
   pending: List<u8> = [],  // The data from `searched` on.
 }
 
+// Returns whether it has kept all the bytes that a marker could share with a neighboring stretch.
+pub fn Stretch.has_margins(self, finder: Finder) -> Bool {
+  @searched == 0 or (@head.size == finder.lookahead and @pending.size >= finder.lookahead)
+}
+
 pub fn Stretch.new() -> Stretch { Stretch {} }
 
 // Searches a piece of the dump, which starts at `raw_offset`.
 pub fn Stretch.of(geometry: Geometry, finder: Finder, raw_offset: Size, piece: [u8]) -> Stretch {
+  claim result.has_margins(finder) and result.pending.size <= 2 * finder.lookahead
+
   page_size = geometry.page_size()
   is_whole_pages = raw_offset % page_size == 0 and piece.size % page_size == 0 and piece.size > 0
   if is_whole_pages and has_large_pages(geometry, finder) {
@@ -44,6 +51,7 @@ fn has_large_pages(geometry: Geometry, finder: Finder) -> Bool {
 fn Stretch.of_pages(geometry: Geometry, finder: Finder, pages: [u8]) -> Stretch {
   require geometry.data_size > finder.lookahead
   require pages.size > 0, pages.size % geometry.page_size() == 0
+  claim result.head.size == finder.lookahead and result.pending.size == finder.lookahead
 
   (data_size, page_size, lookahead) = (geometry.data_size, geometry.page_size(), finder.lookahead)
   tail_start = data_size - lookahead
@@ -83,6 +91,14 @@ fn Stretch.of_pages(geometry: Geometry, finder: Finder, pages: [u8]) -> Stretch 
 
 // Adds the stretch that comes right after this one.
 pub fn Stretch.append(edit self, finder: Finder, take next: Stretch) {
+  // Proofs don't follow a stretch from one core to another, so this is tested again here.
+  require next.has_margins(finder)
+
+  claim if old @has_margins(finder) { @has_margins(finder) }
+
+  // The data that's kept doesn't pile up, however long the dump is.
+  claim @pending.size <= max(2 * finder.lookahead, next.pending.size)
+
   if next.searched == 0 {
     @pending.extend(next.pending)
     @search_if_worthwhile(finder)
@@ -102,7 +118,7 @@ pub fn Stretch.append(edit self, finder: Finder, take next: Stretch) {
 pub fn Stretch.finish(edit self, finder: Finder) {
   claim @pending.is_empty()
 
-  @search(finder, @pending.size)
+  @search(finder, @pending.size, is_at_end: true)
 }
 
 // Removes and returns the hits that have been found so far.
@@ -117,8 +133,11 @@ fn Stretch.search_if_worthwhile(edit self, finder: Finder) {
 }
 
 // Finds the markers that start in the first `count` pending bytes, and drops those bytes.
-fn Stretch.search(edit self, finder: Finder, count: Size) {
+fn Stretch.search(edit self, finder: Finder, count: Size, is_at_end: Bool = false) {
   require count <= @pending.size
+
+  // Unless the dump has ended, there's room after those bytes for the longest marker.
+  proved require is_at_end or count + finder.lookahead <= @pending.size
 
   // The next search starts just where this one ends.
   claim @searched == old @searched + count and @pending == (old @pending)[count..]
