@@ -1,6 +1,7 @@
 // Looks markers up by their anchors. A marker's anchor is four of its bytes in a row, chosen to be
 // rare in a dump, so that the whole marker is compared only where those four occur.
-import ./search { Hit }
+import ./geometry { Positive }
+import ./search { Hit, times_found }
 
 // Four bytes in a row, with the first as the lowest.
 pub type Gram = u32
@@ -29,15 +30,121 @@ type Entry {
 // ends there. A table with many more slots would do that too, but wouldn't stay in the cache.
 type Slot { signs: u32 = 0, first: Link = 0 }
 
-pub type Anchors { slots: List<Slot>, entries: List<Entry> = [], bytes: List<u8> = [] }
+// A marker that's in the table. `entry` is its position in `entries`.
+pub spec data Anchored { bytes: List<u8>, anchor_at: Int, entry: Int }
+  where 0 <= anchor_at and anchor_at + gram_size <= bytes.size
+
+pub type Added = SpecMap<Size, Anchored>
+
+pub type Anchors {
+  slots: List<Slot>,
+  entries: List<Entry> = [],
+  bytes: List<u8> = [],
+  pub readonly added: ProofOnly<Added> = proof_only(SpecMap()),  // The key is the marker.
+}
+  // There's one entry for each marker that was added, and it describes that marker.
+  claim every marker, anchored in @added {
+    @entries.get(anchored.entry) is some(entry) and entry.marker == marker
+  }
+  claim every i, entry in @entries {
+    @added.get(entry.marker) is some(anchored)
+      and anchored.entry == i
+      and describes(entry, @bytes, anchored)
+  }
+  claim is_linked(@slots, @entries)
+
+spec fn describes(entry: Entry, bytes: [u8], anchored: Anchored) -> Bool {
+  entry.size == anchored.bytes.size
+    and appears_at(bytes, anchored.bytes, entry.bytes_at)
+    and entry.anchor_at == anchored.anchor_at
+    and entry.gram == gram_at(anchored.bytes, anchored.anchor_at)
+}
+
+// Whether each slot has the signs of its entries, and its links lead through them all, newest
+// first.
+spec fn is_linked(slots: [Slot], entries: [Entry]) -> Bool {
+  slots.size > 0
+    and slots.size <= 1 << 56
+    and (every s, slot in slots {
+      leads_to_newest(slot.first, s, slots.size, entries, entries.size)
+    })
+    and every i, entry in entries {
+      s = slot_of(entry.gram, slots.size)
+      leads_to_newest(entry.next, s, slots.size, entries, i)
+        and (slots[s].signs & sign_of(entry.gram)) != 0
+    }
+}
+
+// Whether the link is to the last entry before `end` that has the slot `s`, or is 0 if none has.
+spec fn leads_to_newest(
+  link: Link,
+  s: Int,
+  slot_count: Positive,
+  entries: [Entry],
+  end: Int,
+) -> Bool {
+  link <= end <= entries.size
+    and (link == 0 or slot_of(entries[link - 1].gram, slot_count) == s)
+    and every i in Int(link)..end { slot_of(entries[i].gram, slot_count) != s }
+}
+
+// The gram that starts at `at`, with 0 for any byte that's outside.
+pub spec fn gram_at(bytes: [u8], at: Int) -> Gram {
+  gram_of(
+    bytes.get(at) else 0,
+    bytes.get(at + 1) else 0,
+    bytes.get(at + 2) else 0,
+    bytes.get(at + 3) else 0,
+  )
+}
+
+pub spec fn gram_of(a: u8, b: u8, c: u8, d: u8) -> Gram {
+  u32(a) | (u32(b) << 8) | (u32(c) << 16) | (u32(d) << 24)
+}
+
+pub proof fn loads_gram(bytes: [u8], at: Int) {
+  require 0 <= at, at + gram_size <= bytes.size
+  claim bytes.load_le32(at) == gram_at(bytes, at)
+}
+
+// Whether the marker was added, and is in the text at `start` with its anchor before `end`.
+pub spec fn is_anchored_before(
+  added: Added,
+  text: [u8],
+  start: Int,
+  marker: Size,
+  end: Int,
+) -> Bool {
+  added.get(marker) is some(anchored)
+    and appears_at(text, anchored.bytes, start)
+    and start + anchored.anchor_at < end
+}
+
+// Whether the hits are just the occurrences whose anchors start before `end`, once each.
+pub spec fn is_found_to(added: Added, text: [u8], hits: [Hit], end: Int) -> Bool {
+  opaque
+  every start: Int {
+    every marker: Size {
+      times_found(hits, start, marker) == Int(is_anchored_before(added, text, start, marker, end))
+    }
+  }
+}
 
 pub fn Anchors.new(marker_count: Size) -> Anchors {
+  claim every marker: Size { not result.added.has(marker) }
+
   var anchors = Anchors { slots: List.filled(marker_count + 64, Slot {}) }
   anchors.entries.reserve(marker_count)
   anchors
 }
 
-pub fn Anchors.is_empty(self) -> Bool { @entries.is_empty() }
+pub fn Anchors.is_empty(self) -> Bool {
+  claim if result {
+    every marker: Size { not @added.has(marker) }
+  }
+
+  @entries.is_empty()
+}
 
 // Returns whether many of the markers had to share an anchor. They're then made of a few common
 // parts, as phrases are, and a dump that's made of those too would have anchors almost everywhere.
@@ -45,14 +152,27 @@ pub fn Anchors.is_crowded(self) -> Bool {
   @entries.count(entry => @count_with(entry.gram) > 1) > 16 + @entries.size / 4
 }
 
-fn Anchors.slot_of(self, gram: Gram) -> Int {
-  Int((u64(gram *% mixer) << 32).mul_high(u64(@slots.size)))
+fn slot_of(gram: Gram, slot_count: Size) -> Int {
+  claim slot_count == 0 or 0 <= result < slot_count
+
+  Int((u64(gram *% mixer) << 32).mul_high(u64(slot_count)))
 }
 
 fn sign_of(gram: Gram) -> u32 { u32(1) << (((gram *% mixer) >> 11) & 31) }
 
 // Returns where the marker's anchor starts, or none if it has to be searched for in another way.
 pub fn Anchors.add(edit self, marker: Size, bytes: [u8]) -> Size? {
+  proved require not @added.has(marker)
+  claim if result is some(at) {
+    @added.get(marker) is some(anchored) and anchored.bytes == bytes and anchored.anchor_at == at
+  } else {
+    not @added.has(marker)
+  }
+
+  claim every other: Size {
+    other == marker or @added.get(other) == (old @added).get(other)
+  }
+
   if not (gram_size <= bytes.size <= max_marker_size) { return none }
 
   var best: Size? = none, least_cost = Int.max_value()
@@ -71,7 +191,10 @@ pub fn Anchors.add(edit self, marker: Size, bytes: [u8]) -> Size? {
   anchor_at = try best
   link = try Link.of(@entries.size + 1)
   gram = bytes.load_le32(anchor_at)
-  edit slot = @slots[@slot_of(gram)]
+  proof loads_gram(bytes, anchor_at)
+  @added =
+    proof_only(@added.with_entry(marker, Anchored { bytes, anchor_at, entry: @entries.size }))
+  edit slot = @slots[slot_of(gram, @slots.size)]
   slot.signs |= sign_of(gram)
   @entries.push(Entry {
     gram,
@@ -98,8 +221,17 @@ fn commonness(bytes: [u8]) -> Int {
 
 // Returns how many markers have this anchor.
 pub fn Anchors.count_with(self, gram: Gram) -> Int {
-  var count = 0, link = @slots[@slot_of(gram)].first
+  claim if result == 0 {
+    every _, anchored in @added { gram_at(anchored.bytes, anchored.anchor_at) != gram }
+  }
+
+  var count = 0, link = @slots[slot_of(gram, @slots.size)].first
   while link != 0 {
+    invariant link <= @entries.size and count >= 0
+    invariant link == 0
+      or slot_of(@entries[link - 1].gram, @slots.size) == slot_of(gram, @slots.size)
+    invariant count > 0 or every i in Int(link)..@entries.size { @entries[i].gram != gram }
+
     entry = @entries[link - 1]
     count += Int(entry.gram == gram)
     link = entry.next
@@ -110,13 +242,29 @@ pub fn Anchors.count_with(self, gram: Gram) -> Int {
 
 // Adds a hit for each marker that's in the text with its anchor at `at`.
 pub inline fn Anchors.find_at(self, text: [u8], at: Size, edit hits: List<Hit>) {
+  spec was_found = is_found_to(@added, text, old hits, at)
+  claim if was_found { is_found_to(@added, text, hits, at + 1) }
+
   gram = text.le32(at) else return
-  slot = @slots[@slot_of(gram)]
+  proof loads_gram(text, at)
+  prove every _, anchored in @added {
+    if appears_at(text, anchored.bytes, at - anchored.anchor_at) {
+      @entries[anchored.entry].gram == gram
+    }
+  }
+
+  slot = @slots[slot_of(gram, @slots.size)]
   if (slot.signs & sign_of(gram)) == 0 { return }
 
   var link = slot.first
   while link != 0 {
+    invariant link <= @entries.size
+    invariant link == 0
+      or slot_of(@entries[link - 1].gram, @slots.size) == slot_of(gram, @slots.size)
+    invariant if was_found { is_found_to_link(@added, text, hits, at, link) }
+
     entry = @entries[link - 1]
+    prove every i in Int(entry.next)..link - 1 { @entries[i].gram != gram }
     start = at - entry.anchor_at
     if entry.gram == gram
         and text.slice(start, start + entry.size) is some(found)
@@ -125,5 +273,17 @@ pub inline fn Anchors.find_at(self, text: [u8], at: Size, edit hits: List<Hit>) 
     }
 
     link = entry.next
+  }
+}
+
+// Like `is_found_to`, but the hits also have the anchors at `at` whose entries are past the link.
+spec fn is_found_to_link(added: Added, text: [u8], hits: [Hit], at: Int, link: Link) -> Bool {
+  every start: Int {
+    every marker: Size {
+      is_past_link = added.get(marker) is some(anchored) and anchored.entry >= link
+      times_found(hits, start, marker) == Int(
+        is_anchored_before(added, text, start, marker, if is_past_link { at + 1 } else { at })
+      )
+    }
   }
 }

@@ -11,6 +11,10 @@ pub data Hit { data_offset: Size, marker: Size }
 
 Hit is Ordered
 
+pub spec fn times_found(hits: [Hit], start: Int, marker: Int) -> Int {
+  hits.count(hit => hit.data_offset == start and hit.marker == marker)
+}
+
 // Hits, in order. No later batch has a hit before the data offset `end`.
 pub data Batch { hits: List<Hit>, end: Size }
 
@@ -31,6 +35,8 @@ pub fn Finder.compile(markers: [Marker]) -> Finder? {
 
   var sieve = Sieve.new(markers.size), others = List<Size>(), lookahead: Size = 0
   for i, marker in markers {
+    invariant every later: Size { later < i or not sieve.added().has(later) }
+
     if not sieve.add(i, marker.bytes) { others.push(i) }
     lookahead = max(lookahead, marker.bytes.size - 1)
   }

@@ -7,7 +7,7 @@
 // does, so the filter has two grams for each marker. If there are few markers, buckets.stet first
 // picks the rows that are worth testing.
 import masks
-import ./anchors { Anchors, Gram, gram_size }
+import ./anchors { Added, Anchors, Gram, gram_size }
 import ./buckets { Buckets }
 import ./search { Hit }
 
@@ -27,7 +27,11 @@ inline fn word_for(gram: Gram) -> u32 { (gram *% 0x9e37_7900) >> (32 - filter_bi
 
 pub type Sieve { anchors: Anchors, filter: Box<Filter>, buckets: Buckets? }
 
+pub spec fn Sieve.added(self) -> Added { @anchors.added }
+
 pub fn Sieve.new(marker_count: Size) -> Sieve {
+  claim every marker: Size { not result.added().has(marker) }
+
   Sieve {
     anchors: Anchors.new(marker_count),
     filter: Box.of([0xffff_ffff; 1 << filter_bits]),
@@ -37,6 +41,17 @@ pub fn Sieve.new(marker_count: Size) -> Sieve {
 
 // Returns false if the marker has to be searched for in another way.
 pub fn Sieve.add(edit self, marker: Size, bytes: [u8]) -> Bool {
+  proved require not @added().has(marker)
+  claim if result {
+    @added().get(marker) is some(anchored) and anchored.bytes == bytes
+  } else {
+    not @added().has(marker)
+  }
+
+  claim every other: Size {
+    other == marker or @added().get(other) == (old @added()).get(other)
+  }
+
   anchor_at = @anchors.add(marker, bytes) else return false
   @admit(bytes[anchor_at..].first_items(gram_size))
   @admit(bytes[anchor_at + 1..].first_items(gram_size))
