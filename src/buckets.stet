@@ -15,11 +15,25 @@ pub type Buckets {
   counts: [[Size; gram_size]; bucket_count] = [[0; gram_size]; bucket_count],
 }
 
+// Whether all four tables agree on a bucket for these four bytes.
+pub spec fn Buckets.accepts(self, a: u8, b: u8, c: u8, d: u8) -> Bool {
+  (@tables[0][a & 63] & @tables[1][b & 63] & @tables[2][c & 63] & @tables[3][d & 63]) != 0
+}
+
+pub spec fn Buckets.accepts_at(self, bytes: [u8], at: Int) -> Bool {
+  0 <= at <= bytes.size - gram_size
+    and @accepts(bytes[at], bytes[at + 1], bytes[at + 2], bytes[at + 3])
+}
+
 pub fn Buckets.new() -> Buckets { Buckets {} }
 
 // Puts the anchor in the bucket where it lets the fewest other grams through.
 pub fn Buckets.add(edit self, anchor: [u8]) {
   require anchor.size == gram_size
+  claim @accepts_at(anchor, 0)
+  claim every gram: [u8; gram_size] {
+    if (old self).accepts_at(gram, 0) { @accepts_at(gram, 0) }
+  }
 
   var best = 0, least_growth = Int.max_value()
   for bucket in 0..bucket_count {
@@ -28,7 +42,14 @@ pub fn Buckets.add(edit self, anchor: [u8]) {
   }
 
   @counts[best] = @counts_with(best, anchor)
-  for i, byte in anchor { @tables[i][byte & 63] |= u8(1) << best }
+  for i, byte in anchor {
+    invariant every j in 0..i { (@tables[j][anchor[j] & 63] & (u8(1) << best)) != 0 }
+    invariant every j in 0..gram_size {
+      every k in 0..64 { (@tables[j][k] & (old @tables)[j][k]) == (old @tables)[j][k] }
+    }
+
+    @tables[i][byte & 63] |= u8(1) << best
+  }
 }
 
 // Returns what the bucket's counts would be with the anchor in it.
@@ -48,15 +69,33 @@ pub fn Buckets.is_selective(self) -> Bool {
   2 * row_size * @counts.sum(counts => product(counts)) <= 64.pow(gram_size)
 }
 
+pub spec fn Buckets.rejects_row(self, group: [u8], row: Int) -> Bool {
+  every at in row * row_size..(row + 1) * row_size { not @accepts_at(group, at) }
+}
+
 // Returns a bit for each of the group's rows, which is set if an anchor may start in it.
 pub simd fn Buckets.pick_rows(self, group: [u8]) -> u64 {
+  claim every row in 0..64 {
+    if row * row_size + row_reach <= group.size and not has_bit(result, row) {
+      @rejects_row(group, row)
+    }
+  }
+
   (first, second, third, fourth) = (@tables[0], @tables[1], @tables[2], @tables[3])
   var picked: u64 = 0, bit: u64 = 1, at: Size = 0
   while at + row_reach <= group.size {
+    invariant at % row_size == 0
+    invariant at >= 64 * row_size or bit == 1 << (at / row_size)
+    invariant every done in 0..64 {
+      if done * row_size < at and not has_bit(picked, done) { @rejects_row(group, done) }
+    }
+
     row = group[at..at + row_reach]
     group.prefetch(at + 8 * row_size)
     var agreed = [u8(0); row_size]
     for k in 0..row_size {
+      invariant every j in 0..k { (agreed[j] != 0) == @accepts_at(group, at + j) }
+
       agreed[k] = first[row[k] & 63]
         & second[row[k + 1] & 63]
         & third[row[k + 2] & 63]
