@@ -25,15 +25,24 @@ pub spec fn Buckets.accepts_at(self, bytes: [u8], at: Int) -> Bool {
     and @accepts(bytes[at], bytes[at + 1], bytes[at + 2], bytes[at + 3])
 }
 
+pub spec fn Buckets.accepts_all_of(self, other: Buckets) -> Bool {
+  every i in 0..gram_size {
+    every k in 0..64 { (@tables[i][k] & other.tables[i][k]) == other.tables[i][k] }
+  }
+}
+
+pub proof fn still_accepts(earlier: Buckets, later: Buckets, bytes: [u8], at: Int) {
+  require later.accepts_all_of(earlier), earlier.accepts_at(bytes, at)
+  claim later.accepts_at(bytes, at)
+}
+
 pub fn Buckets.new() -> Buckets { Buckets {} }
 
 // Puts the anchor in the bucket where it lets the fewest other grams through.
 pub fn Buckets.add(edit self, anchor: [u8]) {
   require anchor.size == gram_size
   claim @accepts_at(anchor, 0)
-  claim every gram: [u8; gram_size] {
-    if (old self).accepts_at(gram, 0) { @accepts_at(gram, 0) }
-  }
+  claim @accepts_all_of(old self)
 
   var best = 0, least_growth = Int.max_value()
   for bucket in 0..bucket_count {
@@ -44,9 +53,7 @@ pub fn Buckets.add(edit self, anchor: [u8]) {
   @counts[best] = @counts_with(best, anchor)
   for i, byte in anchor {
     invariant every j in 0..i { (@tables[j][anchor[j] & 63] & (u8(1) << best)) != 0 }
-    invariant every j in 0..gram_size {
-      every k in 0..64 { (@tables[j][k] & (old @tables)[j][k]) == (old @tables)[j][k] }
-    }
+    invariant @accepts_all_of(old self)
 
     @tables[i][byte & 63] |= u8(1) << best
   }

@@ -6,9 +6,11 @@
 // is tested against a Bloom filter. Either an anchor starts at such a position or its second byte
 // does, so the filter has two grams for each marker. If there are few markers, buckets.stet first
 // picks the rows that are worth testing.
+part proofs/sieve
+
 import masks
-import ./anchors { Added, Anchors, Gram, gram_size }
-import ./buckets { Buckets }
+import ./anchors { Added, Anchored, Anchors, Gram, gram_at, gram_of, gram_size, loads_gram }
+import ./buckets { Buckets, still_accepts }
 import ./search { Hit }
 
 pub const row_size = 64
@@ -26,6 +28,12 @@ const bit_for: [u8; 16] = [1, 2, 4, 8, 16, 32, 64, 128, 1, 2, 4, 8, 16, 32, 64, 
 inline fn word_for(gram: Gram) -> u32 { (gram *% 0x9e37_7900) >> (32 - filter_bits) }
 
 pub type Sieve { anchors: Anchors, filter: Box<Filter>, buckets: Buckets? }
+  // Neither filter rules out a marker that was added.
+  claim every _, anchored in @anchors.added {
+    lets_through(@filter, anchored.bytes, anchored.anchor_at)
+      and lets_through(@filter, anchored.bytes, anchored.anchor_at + 1)
+      and if @buckets is some(buckets) { buckets.accepts_at(anchored.bytes, anchored.anchor_at) }
+  }
 
 pub spec fn Sieve.added(self) -> Added { @anchors.added }
 
@@ -53,10 +61,34 @@ pub fn Sieve.add(edit self, marker: Size, bytes: [u8]) -> Bool {
   }
 
   anchor_at = @anchors.add(marker, bytes) else return false
-  @admit(bytes[anchor_at..].first_items(gram_size))
-  @admit(bytes[anchor_at + 1..].first_items(gram_size))
+  admit(edit @filter, bytes[anchor_at..].first_items(gram_size))
+  admit(edit @filter, bytes[anchor_at + 1..].first_items(gram_size))
+  proof lets_through_part(@filter, bytes, anchor_at)
+  proof lets_through_part(@filter, bytes, anchor_at + 1)
+  prove every _, anchored in old @anchors.added {
+    lets_through(@filter, anchored.bytes, anchored.anchor_at)
+      and lets_through(@filter, anchored.bytes, anchored.anchor_at + 1)
+  }
+
+  prove every _, anchored in @anchors.added {
+    lets_through(@filter, anchored.bytes, anchored.anchor_at)
+      and lets_through(@filter, anchored.bytes, anchored.anchor_at + 1)
+  }
+
   if edit @buckets is some(buckets) {
+    spec earlier = buckets
     buckets.add(bytes[anchor_at..anchor_at + gram_size])
+    prove buckets.accepts_at(bytes, anchor_at)
+    prove every _, anchored in old @anchors.added {
+      buckets.accepts_at(anchored.bytes, anchored.anchor_at)
+    } by {
+      still_accepts(earlier, buckets, anchored.bytes, anchored.anchor_at)
+    }
+
+    prove every _, anchored in @anchors.added {
+      buckets.accepts_at(anchored.bytes, anchored.anchor_at)
+    }
+
     if not buckets.is_selective() { @buckets = none }
   }
 
@@ -66,10 +98,40 @@ pub fn Sieve.add(edit self, marker: Size, bytes: [u8]) -> Bool {
 pub fn Sieve.is_crowded(self) -> Bool { @anchors.is_crowded() }
 
 // Lets a gram through the filter. If only three bytes are given, any fourth may follow them.
-fn Sieve.admit(edit self, bytes: [u8]) {
+fn admit(edit filter: Filter, bytes: [u8]) {
+  proved require gram_size - 1 <= bytes.size <= gram_size
+  claim lets_through(filter, bytes, 0)
+  claim every other: Gram {
+    if passes(old filter, other) { passes(filter, other) }
+  }
+
   var bits = [u8(0xff); gram_size]
-  for i, byte in bytes { bits[i] = bit_for[byte & 15] }
-  @filter[word_for(Gram(bytes.load_le64_padded()))] &= ~bits.load_le32(0)
+  for i, byte in bytes {
+    invariant every j in 0..gram_size {
+      bits[j] == if j < i { bit_for[bytes[j] & 15] } else { 0xff }
+    }
+
+    bits[i] = bit_for[byte & 15]
+  }
+
+  gram = Gram(bytes.load_le64_padded())
+  filter[word_for(gram)] &= ~bits.load_le32(0)
+  proof loads_gram(bits, 0)
+  prove gram == gram_of(bytes[0], bytes[1], bytes[2], bytes.get(3) else 0)
+  prove every after: u8 {
+    passes(filter, gram_of(bytes[0], bytes[1], bytes[2], bytes.get(3) else after))
+  } by {
+    word_ignores_last(bytes[0], bytes[1], bytes[2], bytes.get(3) else after)
+    word_ignores_last(bytes[0], bytes[1], bytes[2], bytes.get(3) else 0)
+    clears_bits(
+      (old filter)[word_for(gram)],
+      bits[0],
+      bits[1],
+      bits[2],
+      bits[3],
+      bit_for[(bytes.get(3) else after) & 15],
+    )
+  }
 }
 
 // Adds a hit, at its position in the text, for each occurrence of a marker, in no particular order.
@@ -160,12 +222,33 @@ simd fn is_one_byte(group: [u8]) -> Bool {
 // row, `passed` gets 16 bits for the grams at 1, 5, 9 and so on, and then 16 for 3, 7, 11 and so
 // on.
 simd fn filter_rows(filter: Filter, group: [u8], rows: u64, edit passed: [u32; group_rows]) -> u64 {
+  claim every row in 0..group_rows {
+    if has_bit(rows, row) {
+      is_tested(filter, group, row, passed[row]) and has_bit(result, row) == (passed[row] != 0)
+    } else {
+      not has_bit(result, row)
+    }
+  }
+
   var left = rows, kept: u64 = 0
   while left != 0 {
+    invariant every row in 0..group_rows {
+      if has_bit(rows, row) and not has_bit(left, row) {
+        is_tested(filter, group, row, passed[row]) and has_bit(kept, row) == (passed[row] != 0)
+      } else {
+        not has_bit(kept, row)
+      }
+    }
+
+    invariant every row in 0..group_rows {
+      if has_bit(left, row) { has_bit(rows, row) }
+    }
+
     row = masks.first_set_bit(left)
     bytes = group[row * row_size..row * row_size + row_reach]
     group.prefetch((row + 8) * row_size)
     bits = filter_grams(filter, bytes[1..]) | (filter_grams(filter, bytes[3..]) << 16)
+    prove is_tested(filter, group, row, bits)
     passed[row] = bits
     kept |= u64(bits != 0) << row
     left = masks.clear_first_set_bit(left)
@@ -177,10 +260,21 @@ simd fn filter_rows(filter: Filter, group: [u8], rows: u64, edit passed: [u32; g
 // Returns a bit for each of the first 16 grams that lie end to end, which is set if it passes.
 inline fn filter_grams(filter: Filter, bytes: [u8]) -> u32 {
   require bytes.size >= 64
+  claim result < 1 << 16
+  claim every k in 0..16 { has_bit(result, k) == passes(filter, gram_at(bytes, 4 * k)) }
 
   var bits = [u8(0); 64], indexes = [u32(0); 16], words = [u32(0); 16]
   for k in 0..64 { bits[k] = bit_for[bytes[k] & 15] }
   for k in 0..16 { indexes[k] = word_for(bytes.load_le32(4 * k)) }
   for k in 0..16 { words[k] = filter[indexes[k]] }
+  prove every k in 0..16 { words[k] == filter[word_for(gram_at(bytes, 4 * k))] } by {
+    loads_gram(bytes, 4 * k)
+  }
+
+  prove every k in 0..16 { bits.load_le32(4 * k) == bits_for(gram_at(bytes, 4 * k)) } by {
+    loads_gram(bits, 4 * k)
+    bits_for_bytes(bytes[4 * k], bytes[4 * k + 1], bytes[4 * k + 2], bytes[4 * k + 3])
+  }
+
   masks.bitmask_x16(k => (words[k] & bits.load_le32(4 * k)) == 0)
 }
