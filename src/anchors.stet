@@ -130,6 +130,35 @@ pub spec fn is_found_to(added: Added, text: [u8], hits: [Hit], end: Int) -> Bool
   }
 }
 
+// Whether an added marker is in the text with its anchor at `at`.
+pub spec fn has_anchor_at(added: Added, text: [u8], at: Int) -> Bool {
+  opaque
+  any _, anchored in added { appears_at(text, anchored.bytes, at - anchored.anchor_at) }
+}
+
+pub spec fn has_no_anchor(added: Added, text: [u8], from: Int, to: Int) -> Bool {
+  every at in from..to { not has_anchor_at(added, text, at) }
+}
+
+// A search may skip positions that have no anchor.
+pub proof fn can_skip(added: Added, text: [u8], hits: [Hit], from: Int, to: Int) {
+  require from <= to, has_no_anchor(added, text, from, to)
+  claim is_found_to(added, text, hits, from) == is_found_to(added, text, hits, to)
+
+  prove every start: Int {
+    every marker: Size {
+      is_anchored_before(added, text, start, marker, from)
+        == is_anchored_before(added, text, start, marker, to)
+    }
+  } by {
+    if added.get(marker) is some(anchored) {
+      prove if appears_at(text, anchored.bytes, start) {
+        has_anchor_at(added, text, start + anchored.anchor_at)
+      }
+    }
+  }
+}
+
 pub fn Anchors.new(marker_count: Size) -> Anchors {
   claim every marker: Size { not result.added.has(marker) }
 
@@ -242,8 +271,8 @@ pub fn Anchors.count_with(self, gram: Gram) -> Int {
 
 // Adds a hit for each marker that's in the text with its anchor at `at`.
 pub inline fn Anchors.find_at(self, text: [u8], at: Size, edit hits: List<Hit>) {
-  spec was_found = is_found_to(@added, text, old hits, at)
-  claim if was_found { is_found_to(@added, text, hits, at + 1) }
+  proved require is_found_to(@added, text, hits, at)
+  claim is_found_to(@added, text, hits, at + 1)
 
   gram = text.le32(at) else return
   proof loads_gram(text, at)
@@ -261,7 +290,7 @@ pub inline fn Anchors.find_at(self, text: [u8], at: Size, edit hits: List<Hit>) 
     invariant link <= @entries.size
     invariant link == 0
       or slot_of(@entries[link - 1].gram, @slots.size) == slot_of(gram, @slots.size)
-    invariant if was_found { is_found_to_link(@added, text, hits, at, link) }
+    invariant is_found_to_link(@added, text, hits, at, link)
 
     entry = @entries[link - 1]
     prove every i in Int(entry.next)..link - 1 { @entries[i].gram != gram }

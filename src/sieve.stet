@@ -9,9 +9,12 @@
 part proofs/sieve
 
 import masks
-import ./anchors { Added, Anchored, Anchors, Gram, gram_at, gram_of, gram_size, loads_gram }
+import ./anchors {
+  Added, Anchored, Anchors, Gram, gram_at, gram_of, gram_size, loads_gram, can_skip, has_anchor_at,
+  has_no_anchor, is_found_to,
+}
 import ./buckets { Buckets, still_accepts }
-import ./search { Hit }
+import ./search { Hit, times_found }
 
 pub const row_size = 64
 pub const row_reach = row_size + gram_size - 1  // The bytes that a row's grams are made of.
@@ -136,10 +139,20 @@ fn admit(edit filter: Filter, bytes: [u8]) {
 
 // Adds a hit, at its position in the text, for each occurrence of a marker, in no particular order.
 pub fn Sieve.find_all(self, text: [u8], edit hits: List<Hit>) {
+  proved require hits.is_empty()
+  claim every start: Int {
+    every marker: Size {
+      times_found(hits, start, marker)
+        == Int(@added().get(marker) is some(anchored) and appears_at(text, anchored.bytes, start))
+    }
+  }
+
   if @anchors.is_empty() { return }
 
   var at: Size = 0, passed = [u32(0); group_rows]
   while at + row_reach <= text.size {
+    invariant at <= text.size and is_found_to(@added(), text, hits, at)
+
     row_count = min((text.size - at - gram_size + 1) / row_size, group_rows)
     group = text[at..at + row_count * row_size + gram_size - 1]
     @find_in_group(text, at, group, edit passed, edit hits)
@@ -150,6 +163,7 @@ pub fn Sieve.find_all(self, text: [u8], edit hits: List<Hit>) {
   var last_row = [u8(0); row_reach]
   last_row[..text.size - at].copy_from(text[at..])
   @find_in_group(text, at, last_row, edit passed, edit hits)
+  proof unfold is_found_to(@added(), text, hits, at + row_size)
 }
 
 // Finds the markers whose anchors start in the group's rows, which are those of the text at
@@ -162,30 +176,105 @@ inline fn Sieve.find_in_group(
   edit passed: [u32; group_rows],
   edit hits: List<Hit>,
 ) {
-  if @is_blank(group) { return }
+  spec end = start + group.size - (gram_size - 1)
+  proved require group.size % row_size == gram_size - 1 and 1 <= group.size / row_size <= group_rows
+  proved require is_copy(group, text, start) and is_found_to(@added(), text, hits, start)
+  claim is_found_to(@added(), text, hits, end)
+
+  if @is_blank(group) {
+    proof blank_has_no_anchor(@added(), text, start, group)
+    proof can_skip(@added(), text, hits, start, end)
+    return
+  }
 
   all_rows = u64.max_value() >> (group_rows - group.size / row_size)
   picked = if @buckets is some(buckets) { buckets.pick_rows(group) } else { all_rows }
+  prove every row in 0..group.size / row_size {
+    has_bit(picked, row) or is_empty_row(@added(), text, start, row)
+  } by {
+    if @buckets is some(buckets) {
+      rejected_row_is_empty(self, buckets, text, start, group, row)
+    }
+  }
+
   var rows = filter_rows(@filter, group, picked, edit passed)
+  prove every row in 0..group_rows {
+    if has_bit(picked, row) {
+      marks_anchors(@added(), text, start + row * row_size, passed[row])
+    }
+  } by {
+    tested_row_is_marked(self, text, start, group, row, passed[row])
+  }
+
+  prove every row in 0..group.size / row_size {
+    has_bit(rows, row) or is_empty_row(@added(), text, start, row)
+  } by {
+    if has_bit(picked, row) { unmarked_row_is_empty(@added(), text, start, row) }
+  }
+
+  spec kept = rows
+  spec var done = 0
   while rows != 0 {
+    invariant 0 <= done <= group.size / row_size
+      and is_found_to(@added(), text, hits, start + done * row_size)
+    invariant every row in 0..group_rows {
+      has_bit(rows, row) == (row >= done and has_bit(kept, row))
+    }
+
     row = masks.first_set_bit(rows)
     rows = masks.clear_first_set_bit(rows)
     at = row * row_size
-    if passed[row] == u32.max_value() and @is_blank(group[at..at + row_reach]) { continue }
+    proof can_skip_rows(@added(), text, hits, start, done, row)
+    spec done = row + 1
+    if passed[row] == u32.max_value() and @is_blank(group[at..at + row_reach]) {
+      proof blank_has_no_anchor(@added(), text, start + at, group[at..at + row_reach])
+      proof can_skip(@added(), text, hits, start + at, start + at + row_size)
+      continue
+    }
+
     @look_up(text, start + at, passed[row], edit hits)
   }
+
+  proof can_skip_rows(@added(), text, hits, start, done, group.size / row_size)
 }
 
 // Looks up the anchors that a row's grams may belong to. `passed` is from `filter_rows`.
 fn Sieve.look_up(self, text: [u8], row_start: Size, passed: u32, edit hits: List<Hit>) {
+  proved require is_found_to(@added(), text, hits, row_start)
+  proved require marks_anchors(@added(), text, row_start, passed)
+  claim is_found_to(@added(), text, hits, row_start + row_size)
+
   // Going from left to right leaves the hits nearly sorted.
   var left = u64(spread(u16.wrap(passed)) | (spread(u16(passed >> 16)) << 1))
+  spec pairs = left
+  prove every k in 0..16 {
+    has_bit(pairs, 2 * k) == has_bit(passed, k)
+      and has_bit(pairs, 2 * k + 1) == has_bit(passed, k + 16)
+  } by bits
+
+  prove every pair in 0..32 {
+    has_bit(pairs, pair)
+      or has_no_anchor(@added(), text, row_start + 2 * pair, row_start + 2 * pair + 2)
+  } by {
+    prove pair == 2 * (pair / 2) or pair == 2 * (pair / 2) + 1
+  }
+
+  spec var done = 0
   while left != 0 {
+    invariant 0 <= done <= 32 and is_found_to(@added(), text, hits, row_start + 2 * done)
+    invariant every pair in 0..64 {
+      has_bit(left, pair) == (done <= pair < 32 and has_bit(pairs, pair))
+    }
+
     at = row_start + 2 * masks.first_set_bit(left)
+    proof can_skip_pairs(@added(), text, hits, row_start, done, masks.first_set_bit(left))
+    spec done = masks.first_set_bit(left) + 1
     @anchors.find_at(text, at, edit hits)
     @anchors.find_at(text, at + 1, edit hits)
     left = masks.clear_first_set_bit(left)
   }
+
+  proof can_skip_pairs(@added(), text, hits, row_start, done, 32)
 }
 
 // Moves each bit to twice its position.
@@ -198,12 +287,18 @@ fn spread(bits: u16) -> u32 {
 
 // Returns whether the rows are one byte over and over, and no anchor is made of that byte.
 fn Sieve.is_blank(self, rows: [u8]) -> Bool {
+  claim if result { is_blank_for(@added(), rows) }
+
+  proof if rows.size >= gram_size { loads_gram(rows, 0) }
   is_one_byte(rows) and @anchors.count_with(rows.load_le32(0)) == 0
 }
 
 // Returns whether all of the group's bytes are the same.
 simd fn is_one_byte(group: [u8]) -> Bool {
   require group.size >= row_size
+  claim if result {
+    every byte in group { byte == group[0] }
+  }
 
   first = group[0]
   last_row = group.last_items(row_size)
@@ -211,7 +306,25 @@ simd fn is_one_byte(group: [u8]) -> Bool {
 
   var differences = [u8(0); row_size], at: Size = 0
   while at + row_size <= group.size {
-    for k in 0..row_size { differences[k] |= group[at + k] ^ first }
+    invariant at <= group.size
+    invariant if every k in 0..row_size { differences[k] == 0 } {
+      every i in 0..at { group[i] == first }
+    }
+
+    spec earlier = differences
+    for k in 0..row_size {
+      invariant every j in 0..row_size {
+        differences[j] == if j < k { earlier[j] | (group[at + j] ^ first) } else { earlier[j] }
+      }
+
+      differences[k] |= group[at + k] ^ first
+    }
+
+    prove if every k in 0..row_size { differences[k] == 0 } {
+      (every k in 0..row_size { earlier[k] == 0 })
+        and every i in at..at + row_size { group[i] == first }
+    }
+
     at += row_size
   }
 
