@@ -15,6 +15,21 @@ pub spec fn times_found(hits: [Hit], start: Int, marker: Int) -> Int {
   hits.count(hit => hit.data_offset == start and hit.marker == marker)
 }
 
+// Whether the marker that has this position in the list is in the text at `start`.
+pub spec fn occurs(markers: [Marker], text: [u8], start: Int, marker: Int) -> Bool {
+  0 <= marker < markers.size and appears_at(text, markers[marker].bytes, start)
+}
+
+// Whether the hits have each occurrence that starts in `from..to` exactly once, and nothing else.
+pub spec fn are_all_hits(hits: [Hit], markers: [Marker], text: [u8], from: Int, to: Int) -> Bool {
+  every start: Int {
+    every marker: Size {
+      times_found(hits, start, marker)
+        == Int(from <= start < to and occurs(markers, text, start, marker))
+    }
+  }
+}
+
 // Hits, in order. No later batch has a hit before the data offset `end`.
 pub data Batch { hits: List<Hit>, end: Size }
 
@@ -25,17 +40,57 @@ pub type Finder {
   sieve: Sieve,
   automaton: Automaton?,
   pub readonly lookahead: Size,  // How far a marker can reach past its first byte.
+  pub readonly markers: ProofOnly<List<Marker>>,
+}
+  claim every marker in @markers { marker.bytes.size <= @lookahead + 1 }
+  // Each marker is with either the sieve or the automaton.
+  claim every i, anchored in @sieve.added() {
+    i < @markers.size and anchored.bytes == @markers[i].bytes
+  }
+  claim every i: Size {
+    Int(@sieve.added().has(i)) + Int(@automaton is some(automaton) and automaton.markers.has(i))
+      == Int(i < @markers.size)
+  }
+
+// Whether the automaton, if there is one, finds just the occurrences of its own markers in any
+// text. That's only tested, here and in multi_search, so the claims that rely on it have this
+// condition.
+pub spec fn Finder.automaton_is_right(self) -> Bool {
+  opaque
+  if @automaton is some(automaton) {
+    every text: List<u8> {
+      every hits: List<Hit> {
+        if automaton.add_hits(text, hits) returns all {
+          every start: Int {
+            every marker: Size {
+              times_found(all, start, marker)
+                == times_found(hits, start, marker)
+                  + Int(automaton.markers.has(marker) and occurs(@markers, text, start, marker))
+            }
+          }
+        }
+      }
+    }
+  }
+}
+
+// A list that suits the sieve needs no such condition.
+pub proof fn sieve_alone_is_right(finder: Finder) {
+  claim if finder.automaton is none { finder.automaton_is_right() }
 }
 
 // Returns none if the markers are too long for the search's tables.
 pub fn Finder.compile(markers: [Marker]) -> Finder? {
-  claim if result is some(finder) {
-    every marker in markers { marker.bytes.size <= finder.lookahead + 1 }
-  }
+  claim if result is some(finder) { finder.markers == markers }
 
   var sieve = Sieve.new(markers.size), others = List<Size>(), lookahead: Size = 0
   for i, marker in markers {
-    invariant every later: Size { later < i or not sieve.added().has(later) }
+    invariant every j in 0..i {
+      markers[j].bytes.size <= lookahead + 1 and sieve.added().has(j) != others.has(j)
+    }
+
+    invariant every j, anchored in sieve.added() { j < i and anchored.bytes == markers[j].bytes }
+    invariant every j in others { j < i }
 
     if not sieve.add(i, marker.bytes) { others.push(i) }
     lookahead = max(lookahead, marker.bytes.size - 1)
@@ -45,31 +100,45 @@ pub fn Finder.compile(markers: [Marker]) -> Finder? {
     (sieve, others) = (Sieve.new(0), List.filled_by(markers.size, i => i))
   }
 
-  if others.is_empty() { return Finder { sieve, automaton: none, lookahead } }
+  if others.is_empty() {
+    return Finder { sieve, automaton: none, lookahead, markers: proof_only(markers) }
+  }
+
   needles = others.map(i => markers[i].bytes[..])
   searcher = try multi_search.compile(needles, :overlapping, ignore_case: false)
-  Finder { sieve, automaton: Automaton { searcher, markers: others }, lookahead }
+  Finder {
+    sieve,
+    automaton: Automaton { searcher, markers: others },
+    lookahead,
+    markers: proof_only(markers),
+  }
 }
 
 // Returns a hit, at its position in the text, for each occurrence, in no particular order.
 pub fn Finder.find_all(self, text: [u8]) -> List<Hit> {
+  claim if @automaton_is_right() { are_all_hits(result, @markers, text, 0, text.size) }
+
   var hits = List<Hit>()
 
   // Another core frees this, and its allocator keeps blocks of each size it sees.
   hits.reserve(128)
   @sieve.find_all(text, edit hits)
-  if @automaton is some(automaton) {
-    automaton.searcher.each_end(text, (end, needle) => {
-      start = end - automaton.searcher.needle_size(needle)
-      hits.push(Hit { data_offset: start, marker: automaton.markers[needle] })
-    })
-  }
+  if @automaton is some(automaton) { automaton.add_hits(text, hits) } else { hits }
+}
+
+fn Automaton.add_hits(self, text: [u8], take hits: List<Hit>) -> List<Hit> {
+  @searcher.each_end(text, (end, needle) => {
+    start = end - @searcher.needle_size(needle)
+    hits.push(Hit { data_offset: start, marker: @markers[needle] })
+  })
 
   hits
 }
 
 // Returns the hits that start in the text's first `count` bytes, in order.
 pub fn Finder.search(self, text: [u8], count: Size) -> List<Hit> {
+  claim if @automaton_is_right() { are_all_hits(result, @markers, text, 0, count) }
+
   var hits = @find_all(text)
   hits.retain(hit => hit.data_offset < count)
   hits.sort()
