@@ -5,6 +5,8 @@
 //
 //   raw offset   0 1 2 3 4 5 6 7 8 9 10
 //   data offset  0 1 2 . . 3 4 5 . . 6
+part proofs/geometry
+
 import ./walk
 
 pub type Positive = Int where 1 <= it <= 1 << 56  // A Size that isn't 0.
@@ -21,6 +23,13 @@ pub spec fn is_spare(geometry: Geometry, raw_offset: Int) -> Bool {
 pub spec fn is_in_block(geometry: Geometry, raw_offset: Int, block: Int) -> Bool {
   block_size = (geometry.data_size + geometry.spare_size) * geometry.pages_per_block
   block * block_size <= raw_offset < (block + 1) * block_size
+}
+
+// The data bytes in a piece of the dump, which starts at `raw_offset`.
+pub spec fn data_in(geometry: Geometry, raw_offset: Int, piece: [u8]) -> [u8] {
+  last = piece.last() else return []
+  earlier = data_in(geometry, raw_offset, piece[..piece.size - 1])
+  if is_spare(geometry, raw_offset + piece.size - 1) { earlier } else { earlier + [last] }
 }
 
 // Returns where a data byte is in the dump.
@@ -67,11 +76,16 @@ pub fn block_of(geometry: Geometry, data_offset: Size) -> Size {
 
 // Returns the raw offset of a block's first byte.
 pub fn block_start(geometry: Geometry, block: Size) -> Int {
+  claim is_in_block(geometry, result, block) and not is_in_block(geometry, result - 1, block)
+
   block * geometry.pages_per_block * geometry.page_size()
 }
 
 // Returns whether a dump of this many bytes ends just where a block does.
 pub fn is_whole_blocks(geometry: Geometry, raw_size: Size) -> Bool {
+  claim result
+    == (raw_size % ((geometry.data_size + geometry.spare_size) * geometry.pages_per_block) == 0)
+
   raw_size % geometry.page_size() == 0
     and raw_size / geometry.page_size() % geometry.pages_per_block == 0
 }
@@ -85,9 +99,36 @@ pub proof fn keeps_order(geometry: Geometry, earlier: Size, later: Size) {
   claim to_raw(geometry, earlier) < to_raw(geometry, later)
 }
 
+// However the dump is cut into pieces, their data joins up to make its own.
+pub proof fn data_joins(geometry: Geometry, raw_offset: Int, first: [u8], second: [u8]) {
+  decreases second.size
+  claim data_in(geometry, raw_offset, first + second)
+    == data_in(geometry, raw_offset, first) + data_in(geometry, raw_offset + first.size, second)
+
+  if second.size > 0 {
+    data_joins(geometry, raw_offset, first, second[..second.size - 1])
+    prove (first + second)[..first.size + second.size - 1] == first + second[..second.size - 1]
+  }
+}
+
+// The dump has each data byte at the raw offset that's given for it.
+pub proof fn finds_the_byte(geometry: Geometry, dump: [u8], data_offset: Size) {
+  require data_offset < data_in(geometry, 0, dump).size
+  claim dump.get(to_raw(geometry, data_offset)) == data_in(geometry, 0, dump)[data_offset]
+
+  data_by_page(
+    geometry,
+    0,
+    dump,
+    data_offset / geometry.data_size,
+    data_offset % geometry.data_size,
+  )
+}
+
 // Appends the data bytes in a piece of the dump, which starts at `raw_offset`, to `out`.
 pub fn strip_spare(geometry: Geometry, raw_offset: Size, piece: [u8], edit out: List<u8>) {
   claim same as walk.strip_spare
+  claim out == old out + data_in(geometry, raw_offset, piece)
 
   page_size = geometry.page_size()
   var at = 0, column = raw_offset % page_size
@@ -95,6 +136,8 @@ pub fn strip_spare(geometry: Geometry, raw_offset: Size, piece: [u8], edit out: 
     invariant 0 <= column < page_size
     invariant out == walk.strip_spare.after(at).out
     invariant at == piece.size or column == walk.strip_spare.after(at).column
+    invariant at == piece.size or column == (raw_offset + at) % page_size
+    invariant at <= piece.size and out == old out + data_in(geometry, raw_offset, piece[..at])
 
     // These are where the page's data and the page itself end, unless the piece ends first.
     data_end = min(at + max(geometry.data_size - column, 0), piece.size)
@@ -105,6 +148,8 @@ pub fn strip_spare(geometry: Geometry, raw_offset: Size, piece: [u8], edit out: 
           == if column + i - at == page_size { 0 } else { column + i - at }
     }
 
+    proof data_in_page(geometry, raw_offset, piece, at, page_end)
+    proof moves_along(raw_offset + at, page_size, page_size - column)
     out.extend(piece[at..data_end])
     at = page_end
     column = 0
