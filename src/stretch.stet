@@ -1,15 +1,44 @@
 // A stretch of the dump, searched as far as it can be without the bytes around it. Cores search
 // stretches separately, and appending one to another finds the markers that lie across the joint.
 // So no byte of the dump has to be read twice.
-import ./geometry { Geometry, strip_spare }
-import ./search { Batch, Finder, Hit }
+part proofs/stretch
+
+import ./geometry {
+  Geometry, data_in, data_by_page, size_by_page, splits, starts_any_page, strip_spare,
+}
+import ./markers { Marker }
+import ./search { Batch, Finder, Hit, are_all_hits, occurs, times_found }
 
 // Data offsets here count from the stretch's start.
 pub type Stretch {
-  searched: Size = 0,  // Every marker that starts before this has been found.
+  pub readonly searched: Size = 0,  // Every marker that starts before this has been found.
   hits: List<Hit> = [],  // Those markers, in order, unless they've been taken.
   head: List<u8> = [],  // If any were searched, the first bytes, for the stretch before this one.
   pending: List<u8> = [],  // The data from `searched` on.
+  pub readonly data: ProofOnly<List<u8>> = proof_only([]),  // All of its data.
+  pub readonly taken: ProofOnly<Size> = proof_only(0),  // The hits before this have been taken.
+}
+  claim @taken <= @searched <= @data.size and @pending == @data[@searched..]
+  claim @head.is_prefix_of(@data)
+
+// This leaves out the proof-only fields, which a test can't compare.
+pub Stretch is Equal {
+  fn equals(self, other: Stretch) -> Bool {
+    @searched == other.searched
+      and @hits == other.hits
+      and @head == other.head
+      and @pending == other.pending
+  }
+}
+
+// Whether its hits are just the occurrences in the part that's been searched and not taken.
+pub spec fn Stretch.has_all_hits(self, finder: Finder) -> Bool {
+  are_all_hits(@hits, finder.markers, @data, @taken, @searched)
+}
+
+// Whether it's right so far, and can be joined to another.
+pub spec fn Stretch.is_right(self, finder: Finder) -> Bool {
+  finder.automaton_is_right() and @has_margins(finder) and @has_all_hits(finder)
 }
 
 // Returns whether it has kept all the bytes that a marker could share with a neighboring stretch.
@@ -22,16 +51,19 @@ pub fn Stretch.new() -> Stretch { Stretch {} }
 // Searches a piece of the dump, which starts at `raw_offset`.
 pub fn Stretch.of(geometry: Geometry, finder: Finder, raw_offset: Size, piece: [u8]) -> Stretch {
   claim result.has_margins(finder) and result.pending.size <= 2 * finder.lookahead
+  claim result.data == data_in(geometry, raw_offset, piece) and result.taken == 0
 
   page_size = geometry.page_size()
   is_whole_pages = raw_offset % page_size == 0 and piece.size % page_size == 0 and piece.size > 0
   if is_whole_pages and has_large_pages(geometry, finder) {
+    proof starts_any_page(geometry, raw_offset, piece)
     return Stretch.of_pages(geometry, finder, piece)
   }
 
   var stretch = Stretch {}
   stretch.pending.reserve(piece.size)
   strip_spare(geometry, raw_offset, piece, edit stretch.pending)
+  stretch.data = proof_only(stretch.pending)
   stretch.search_if_worthwhile(finder)
   stretch.pending = copy stretch.pending[..]  // This frees the room that the whole piece took.
   stretch
@@ -52,6 +84,7 @@ fn Stretch.of_pages(geometry: Geometry, finder: Finder, pages: [u8]) -> Stretch 
   require geometry.data_size > finder.lookahead
   require pages.size > 0, pages.size % geometry.page_size() == 0
   claim result.head.size == finder.lookahead and result.pending.size == finder.lookahead
+  claim result.data == data_in(geometry, 0, pages) and result.taken == 0
 
   (data_size, page_size, lookahead) = (geometry.data_size, geometry.page_size(), finder.lookahead)
   tail_start = data_size - lookahead
@@ -81,11 +114,15 @@ fn Stretch.of_pages(geometry: Geometry, finder: Finder, pages: [u8]) -> Stretch 
   }
 
   hits.sort()
+  proof whole_pages(geometry, pages)
+  proof data_of_page(geometry, pages, 0, 0, lookahead)
+  proof data_of_page(geometry, pages, last_page / page_size, tail_start, data_size)
   Stretch {
     searched: last_page / page_size * data_size + tail_start,
     hits,
     head: pages[..lookahead],
     pending: pages[last_page + tail_start..last_page + data_size],
+    data: proof_only(data_in(geometry, 0, pages)),
   }
 }
 
@@ -96,9 +133,18 @@ pub fn Stretch.append(edit self, finder: Finder, take next: Stretch) {
 
   claim if old @has_margins(finder) { @has_margins(finder) }
 
+  claim @data == old @data + next.data and @taken == old @taken and @searched >= old @searched
+  claim if old @is_right(finder) and next.is_right(finder) and next.taken == 0 { @is_right(finder) }
+
   // The data that's kept doesn't pile up, however long the dump is.
   claim @pending.size <= max(2 * finder.lookahead, next.pending.size)
 
+  spec added = if next.searched == 0 { next.pending } else { next.head }
+  proof if @is_right(finder) {
+    more_data_keeps_hits(finder, @hits, @data, added, @taken, @searched)
+  }
+
+  @data = proof_only(@data + added)
   if next.searched == 0 {
     @pending.extend(next.pending)
     @search_if_worthwhile(finder)
@@ -108,21 +154,54 @@ pub fn Stretch.append(edit self, finder: Finder, take next: Stretch) {
   own_size = @pending.size
   @pending.extend(next.head)
   @search(finder, own_size)
-  for edit hit in next.hits { hit.data_offset += @searched }
+  spec (own_hits, next_hits) = (@hits, next.hits)
+  proof if @has_all_hits(finder) and next.has_margins(finder) {
+    more_data_keeps_hits(finder, @hits, @data, next.data[next.head.size..], @taken, @searched)
+    prove @data + next.data[next.head.size..] == old @data + next.data
+  }
+
+  @data = proof_only(old @data + next.data)
+  shift(edit next.hits, @searched)
   @hits.append(take next.hits)
+  proof hits_join(
+    finder.markers,
+    @data,
+    own_hits,
+    next_hits,
+    @hits,
+    @taken,
+    @searched,
+    (old next).searched,
+  )
   @searched += next.searched
   @pending = take next.pending
 }
 
+fn shift(edit hits: [Hit], distance: Size) {
+  claim every start: Int {
+    every marker: Size {
+      times_found(hits, start, marker) == times_found(old hits, start - distance, marker)
+    }
+  }
+
+  for edit hit in hits { hit.data_offset += distance }
+}
+
 // Searches all that's left. Call it once the dump has ended.
 pub fn Stretch.finish(edit self, finder: Finder) {
-  claim @pending.is_empty()
+  claim @searched == @data.size and @data == old @data and @taken == old @taken
+  claim if old @is_right(finder) { @has_all_hits(finder) }
 
   @search(finder, @pending.size, is_at_end: true)
 }
 
 // Removes and returns the hits that have been found so far.
 pub fn Stretch.take_batch(edit self) -> Batch {
+  claim result.end == @searched and @taken == @searched
+  claim @searched == old @searched and @data == old @data
+  claim result.hits == old @hits and @hits.is_empty()
+
+  @taken = proof_only(@searched)
   Batch { hits: replace(edit @hits, []), end: @searched }
 }
 
@@ -141,12 +220,17 @@ fn Stretch.search(edit self, finder: Finder, count: Size, is_at_end: Bool = fals
 
   // The next search starts just where this one ends.
   claim @searched == old @searched + count and @pending == (old @pending)[count..]
+  claim @data == old @data and @taken == old @taken
+  claim @head
+    == if old @searched == 0 { (old @pending).first_items(finder.lookahead) } else { old @head }
+  claim if finder.automaton_is_right() and old @has_all_hits(finder) { @has_all_hits(finder) }
 
   if @searched == 0 { @head = @pending.first_items(finder.lookahead) }
-  for hit in finder.search(@pending, count) {
-    @hits.push(Hit { ..hit, data_offset: @searched + hit.data_offset })
-  }
-
+  var found = finder.search(@pending, count)
+  spec unshifted = found
+  shift(edit found, @searched)
+  @hits.append(found)
+  proof hits_join(finder.markers, @data, old @hits, unshifted, @hits, @taken, @searched, count)
   @pending.remove_range(0, count)
   @searched += count
 }

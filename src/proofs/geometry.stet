@@ -86,3 +86,19 @@ pub proof fn data_by_page(
     prove piece.size / page_size <= page
   }
 }
+
+// Which page a piece starts makes no difference.
+pub proof fn starts_any_page(geometry: Geometry, raw_offset: Int, piece: [u8]) {
+  page_size = geometry.data_size + geometry.spare_size
+
+  require raw_offset >= 0, raw_offset % page_size == 0
+  decreases piece.size
+
+  claim data_in(geometry, raw_offset, piece) == data_in(geometry, 0, piece)
+
+  if piece.size > 0 {
+    last = piece.size - 1
+    starts_any_page(geometry, raw_offset, piece[..last])
+    splits(raw_offset / page_size + last / page_size, page_size, last % page_size)
+  }
+}
