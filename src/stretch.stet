@@ -52,6 +52,7 @@ pub fn Stretch.new() -> Stretch { Stretch {} }
 pub fn Stretch.of(geometry: Geometry, finder: Finder, raw_offset: Size, piece: [u8]) -> Stretch {
   claim result.has_margins(finder) and result.pending.size <= 2 * finder.lookahead
   claim result.data == data_in(geometry, raw_offset, piece) and result.taken == 0
+  claim if finder.automaton_is_right() { result.is_right(finder) }
 
   page_size = geometry.page_size()
   is_whole_pages = raw_offset % page_size == 0 and piece.size % page_size == 0 and piece.size > 0
@@ -85,36 +86,40 @@ fn Stretch.of_pages(geometry: Geometry, finder: Finder, pages: [u8]) -> Stretch 
   require pages.size > 0, pages.size % geometry.page_size() == 0
   claim result.head.size == finder.lookahead and result.pending.size == finder.lookahead
   claim result.data == data_in(geometry, 0, pages) and result.taken == 0
+  claim if finder.automaton_is_right() { result.has_all_hits(finder) }
 
   (data_size, page_size, lookahead) = (geometry.data_size, geometry.page_size(), finder.lookahead)
   tail_start = data_size - lookahead
   last_page = pages.size - page_size
-  var joints = List<u8>()
-  joints.reserve(last_page / page_size * 2 * lookahead)
-  for page in 0..last_page by page_size {
-    joints.extend(pages[page + tail_start..page + data_size])
-    joints.extend(pages[page + page_size..page + page_size + lookahead])
-  }
-
-  var hits = finder.find_all(pages), kept: Size = 0
-  for i in 0..hits.size {
-    (page, column) = (hits[i].data_offset / page_size, hits[i].data_offset % page_size)
-    if column < tail_start {
-      hits[kept] = Hit { ..hits[i], data_offset: page * data_size + column }
-      kept += 1
+  var hits = finder.find_all(pages)
+  spec in_pages = hits
+  keep_columns(edit hits, page_size, 0, tail_start, data_size)
+  proof if finder.automaton_is_right() { inside_pages(geometry, finder, pages, in_pages, hits) }
+  if lookahead > 0 {
+    joints = copy_joints(geometry, lookahead, pages)
+    var at_joints = finder.find_all(joints)
+    spec in_joints = at_joints
+    keep_columns(edit at_joints, 2 * lookahead, tail_start, lookahead, data_size)
+    proof if finder.automaton_is_right() {
+      across_joints(geometry, finder, pages, joints, in_joints, at_joints)
     }
-  }
 
-  hits.truncate(kept)
-  for hit in finder.find_all(joints) {
-    (page, at) = (hit.data_offset / (2 * lookahead), hit.data_offset % (2 * lookahead))
-    if at < lookahead {
-      hits.push(Hit { ..hit, data_offset: page * data_size + tail_start + at })
-    }
+    hits.append(at_joints)
   }
 
   hits.sort()
   proof whole_pages(geometry, pages)
+  spec searched = last_page / page_size * data_size + tail_start
+  prove every start: Int {
+    (0 <= start < searched)
+        == (is_inside(start, geometry, lookahead, pages)
+          or is_at_joint(start, geometry, lookahead, pages))
+      and not (is_inside(start, geometry, lookahead, pages)
+        and is_at_joint(start, geometry, lookahead, pages))
+  } by {
+    inside_or_at_joint(start, geometry, lookahead, pages)
+  }
+
   proof data_of_page(geometry, pages, 0, 0, lookahead)
   proof data_of_page(geometry, pages, last_page / page_size, tail_start, data_size)
   Stretch {
@@ -124,6 +129,70 @@ fn Stretch.of_pages(geometry: Geometry, finder: Finder, pages: [u8]) -> Stretch 
     pending: pages[last_page + tail_start..last_page + data_size],
     data: proof_only(data_in(geometry, 0, pages)),
   }
+}
+
+// Returns the last `lookahead` data bytes of each page but the last, each followed by the first
+// `lookahead` of the next page.
+fn copy_joints(geometry: Geometry, lookahead: Size, pages: [u8]) -> List<u8> {
+  proved require 0 < lookahead < geometry.data_size
+  proved require pages.size > 0 and pages.size % geometry.page_size() == 0
+  claim are_joints(
+    result,
+    data_in(geometry, 0, pages),
+    geometry.data_size,
+    lookahead,
+    pages.size / geometry.page_size() - 1,
+  )
+
+  (data_size, page_size) = (geometry.data_size, geometry.page_size())
+  count = pages.size / page_size - 1
+  var joints = List<u8>()
+  joints.reserve(count * 2 * lookahead)
+  proof whole_pages(geometry, pages)
+  for number in 0..count {
+    invariant are_joints(joints, data_in(geometry, 0, pages), data_size, lookahead, number)
+
+    page = number * page_size
+    proof data_of_page(geometry, pages, number, data_size - lookahead, data_size)
+    proof data_of_page(geometry, pages, number + 1, 0, lookahead)
+    spec earlier = joints
+    joints.extend(pages[page + data_size - lookahead..page + data_size])
+    joints.extend(pages[page + page_size..page + page_size + lookahead])
+    proof one_more_joint(earlier, joints, data_in(geometry, 0, pages), data_size, lookahead, number)
+  }
+
+  joints
+}
+
+// The hits are in a text that has `stride` bytes for each page, from its column `first` on. This
+// keeps those in the first `width` of these bytes, and gives them their data offsets.
+fn keep_columns(edit hits: List<Hit>, stride: Int, first: Size, width: Size, data_size: Size) {
+  proved require 0 < width <= stride and first + width <= data_size
+  claim are_moved(hits, old hits, stride, first, width, data_size)
+
+  var kept: Size = 0
+  for i in 0..hits.size {
+    invariant kept <= i and hits.size == old hits.size and hits[i..] == (old hits)[i..]
+    invariant are_moved(hits[..kept], (old hits)[..i], stride, first, width, data_size)
+
+    (page, at) = (hits[i].data_offset / stride, hits[i].data_offset % stride)
+    spec (hit, earlier) = (hits[i], hits[..kept])
+    prove hit == (old hits)[i] and (old hits)[..i + 1] == (old hits)[..i] + [hit]
+    if at < width {
+      hits[kept] = Hit { ..hits[i], data_offset: page * data_size + first + at }
+      kept += 1
+      prove hits[..kept] == earlier + [hits[kept - 1]]
+    }
+
+    prove every start: Int {
+      (text_offset(start, stride, first, width, data_size) == hit.data_offset)
+        == (at < width and start == page * data_size + first + at)
+    } by {
+      moves_one_to_one(start, hit.data_offset, stride, first, width, data_size)
+    }
+  }
+
+  hits.truncate(kept)
 }
 
 // Adds the stretch that comes right after this one.

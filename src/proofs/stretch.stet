@@ -94,3 +94,213 @@ proof fn data_of_page(geometry: Geometry, pages: [u8], page: Int, from: Int, to:
     data_by_page(geometry, 0, pages, page, from + k)
   }
 }
+
+// Where the byte with this data offset is in the text that `keep_columns` describes, or -1 if it's
+// in another column.
+spec fn text_offset(start: Int, stride: Int, first: Int, width: Int, data_size: Int) -> Int {
+  opaque
+  if start < 0 or data_size <= 0 or not (first <= start % data_size < first + width) { return -1 }
+  start / data_size * stride + start % data_size - first
+}
+
+spec fn are_moved(
+  hits: [Hit],
+  found: [Hit],
+  stride: Int,
+  first: Int,
+  width: Int,
+  data_size: Int,
+) -> Bool {
+  every start: Int {
+    every marker: Size {
+      times_found(hits, start, marker)
+        == times_found(found, text_offset(start, stride, first, width, data_size), marker)
+    }
+  }
+}
+
+proof fn moves_one_to_one(
+  start: Int,
+  at: Int,
+  stride: Int,
+  first: Int,
+  width: Int,
+  data_size: Int,
+) {
+  require at >= 0, first >= 0, 0 < width <= stride, first + width <= data_size
+  claim (text_offset(start, stride, first, width, data_size) == at)
+    == (at % stride < width and start == at / stride * data_size + first + at % stride)
+
+  unfold text_offset(start, stride, first, width, data_size)
+  if at % stride < width { splits(at / stride, data_size, first + at % stride) }
+  if start >= 0 and first <= start % data_size < first + width {
+    splits(start / data_size, stride, start % data_size - first)
+  }
+}
+
+// Whether `joints` has the data on both sides of each of the first `count` joints between pages.
+spec fn are_joints(joints: [u8], data: [u8], data_size: Int, lookahead: Int, count: Int) -> Bool {
+  opaque
+  joints.size == count * 2 * lookahead and every page in 0..count {
+    is_joint(joints, data, page * 2 * lookahead, (page + 1) * data_size - lookahead, 2 * lookahead)
+  }
+}
+
+spec fn is_joint(joints: [u8], data: [u8], at: Int, from: Int, size: Int) -> Bool {
+  0 <= at <= at + size <= joints.size
+    and 0 <= from
+    and from + size <= data.size
+    and joints[at..at + size] == data[from..from + size]
+}
+
+proof fn one_more_joint(
+  earlier: [u8],
+  joints: [u8],
+  data: [u8],
+  data_size: Int,
+  lookahead: Int,
+  count: Int,
+) {
+  joint = (count + 1) * data_size
+
+  require count >= 0,
+    0 < lookahead <= joint,
+    joint + lookahead <= data.size,
+    are_joints(earlier, data, data_size, lookahead, count)
+  require joints == earlier + data[joint - lookahead..joint] + data[joint..joint + lookahead]
+
+  claim are_joints(joints, data, data_size, lookahead, count + 1)
+
+  unfold are_joints(earlier, data, data_size, lookahead, count)
+  prove joints == earlier + data[joint - lookahead..joint + lookahead]
+  prove is_joint(joints, data, count * 2 * lookahead, joint - lookahead, 2 * lookahead)
+  prove every page in 0..count {
+    is_joint(joints, data, page * 2 * lookahead, (page + 1) * data_size - lookahead, 2 * lookahead)
+  }
+}
+
+// Whether any marker that starts at this data offset would end in the same page.
+spec fn is_inside(start: Int, geometry: Geometry, lookahead: Int, pages: [u8]) -> Bool {
+  opaque
+  start >= 0
+    and start / geometry.data_size < pages.size / (geometry.data_size + geometry.spare_size)
+    and start % geometry.data_size < geometry.data_size - lookahead
+}
+
+// Whether one could run into the next page instead, and there is one.
+spec fn is_at_joint(start: Int, geometry: Geometry, lookahead: Int, pages: [u8]) -> Bool {
+  opaque
+  start >= 0
+    and start / geometry.data_size < pages.size / (geometry.data_size + geometry.spare_size) - 1
+    and start % geometry.data_size >= geometry.data_size - lookahead
+}
+
+proof fn inside_or_at_joint(start: Int, geometry: Geometry, lookahead: Int, pages: [u8]) {
+  count = pages.size / (geometry.data_size + geometry.spare_size)
+  (inside, at_joint) =
+    (is_inside(start, geometry, lookahead, pages), is_at_joint(start, geometry, lookahead, pages))
+
+  require count > 0, 0 <= lookahead < geometry.data_size
+
+  claim (0 <= start < count * geometry.data_size - lookahead) == (inside or at_joint)
+  claim not (inside and at_joint) and (lookahead > 0 or not at_joint)
+}
+
+// `are_all_hits` also holds of a start that's too large for an Int.
+proof fn times_at(hits: [Hit], markers: [Marker], text: [u8], start: Int, marker: Size) {
+  require text.size <= 1 << 56, are_all_hits(hits, markers, text, 0, text.size)
+  claim times_found(hits, start, marker) == Int(occurs(markers, text, start, marker))
+}
+
+// Two texts that agree on a full lookahead from some point have the same markers there.
+proof fn same_markers(finder: Finder, marker: Size, a: [u8], a_start: Int, b: [u8], b_start: Int) {
+  require 0 <= a_start,
+    a_start + finder.lookahead < a.size,
+    0 <= b_start,
+    b_start + finder.lookahead < b.size
+  require every k in 0..finder.lookahead + 1 { a[a_start + k] == b[b_start + k] }
+  claim occurs(finder.markers, a, a_start, marker) == occurs(finder.markers, b, b_start, marker)
+}
+
+proof fn inside_pages(geometry: Geometry, finder: Finder, pages: [u8], found: [Hit], kept: [Hit]) {
+  (data_size, page_size) = (geometry.data_size, geometry.data_size + geometry.spare_size)
+  width = data_size - finder.lookahead
+  data = data_in(geometry, 0, pages)
+
+  require width > 0, 0 < pages.size <= 1 << 56, pages.size % page_size == 0
+  require are_moved(kept, found, page_size, 0, width, data_size)
+  require are_all_hits(found, finder.markers, pages, 0, pages.size)
+
+  claim every start: Int {
+    every marker: Size {
+      times_found(kept, start, marker) == Int(
+        is_inside(start, geometry, finder.lookahead, pages)
+          and occurs(finder.markers, data, start, marker)
+      )
+    }
+  } by {
+    at = text_offset(start, page_size, 0, width, data_size)
+    unfold text_offset(start, page_size, 0, width, data_size)
+    unfold is_inside(start, geometry, finder.lookahead, pages)
+    whole_pages(geometry, pages)
+    times_at(found, finder.markers, pages, at, marker)
+    if is_inside(start, geometry, finder.lookahead, pages) {
+      data_of_page(
+        geometry,
+        pages,
+        start / data_size,
+        start % data_size,
+        start % data_size + finder.lookahead + 1,
+      )
+      same_markers(finder, marker, data, start, pages, at)
+    } else {
+      prove at < 0 or at >= pages.size
+    }
+  }
+}
+
+proof fn across_joints(
+  geometry: Geometry,
+  finder: Finder,
+  pages: [u8],
+  joints: [u8],
+  found: [Hit],
+  kept: [Hit],
+) {
+  (data_size, lookahead) = (geometry.data_size, finder.lookahead)
+  count = pages.size / (geometry.data_size + geometry.spare_size) - 1
+  data = data_in(geometry, 0, pages)
+
+  require 0 < lookahead < data_size, joints.size <= 1 << 56
+  require are_joints(joints, data, data_size, lookahead, count)
+  require are_moved(kept, found, 2 * lookahead, data_size - lookahead, lookahead, data_size)
+  require are_all_hits(found, finder.markers, joints, 0, joints.size)
+
+  claim every start: Int {
+    every marker: Size {
+      times_found(kept, start, marker) == Int(
+        is_at_joint(start, geometry, lookahead, pages)
+          and occurs(finder.markers, data, start, marker)
+      )
+    }
+  } by {
+    at = text_offset(start, 2 * lookahead, data_size - lookahead, lookahead, data_size)
+    unfold text_offset(start, 2 * lookahead, data_size - lookahead, lookahead, data_size)
+    unfold is_at_joint(start, geometry, lookahead, pages)
+    unfold are_joints(joints, data, data_size, lookahead, count)
+    times_at(found, finder.markers, joints, at, marker)
+    if is_at_joint(start, geometry, lookahead, pages) {
+      page = start / data_size
+      prove is_joint(
+        joints,
+        data,
+        page * 2 * lookahead,
+        (page + 1) * data_size - lookahead,
+        2 * lookahead,
+      )
+      same_markers(finder, marker, data, start, joints, at)
+    } else {
+      prove at < 0 or at >= joints.size
+    }
+  }
+}
