@@ -1,7 +1,7 @@
 // Sorts the hits into blocks, and counts them. A block is handed back as soon as it's complete, so
 // only one is ever kept here.
-import ./geometry { Geometry, block_of, is_in_block, is_spare, to_raw }
-import ./search { Batch }
+import ./geometry { Geometry, block_of, is_in_block, is_spare, raw_offset_of, to_raw }
+import ./search { Batch, Hit }
 
 pub data Sighting { marker: Size, raw_offset: Int }
 
@@ -11,6 +11,25 @@ pub data Block { number: Size, sightings: List<Sighting> }
 pub data Totals { hits: Size, by_marker: List<Size>, blocks: Size }
 
 spec fn count_in(blocks: [Block]) -> Int { blocks.sum(block => block.sightings.size) }
+
+pub spec fn sightings_in(blocks: [Block]) -> [Sighting] {
+  blocks.flat_map(block => block.sightings)
+}
+
+// Whether there's one sighting for each hit, in order, with that hit's marker and raw offset.
+pub spec fn are_sightings_of(geometry: Geometry, sightings: [Sighting], hits: [Hit]) -> Bool {
+  sightings.size == hits.size and every i, hit in hits {
+    sightings[i].marker == hit.marker
+      and sightings[i].raw_offset == raw_offset_of(geometry, hit.data_offset)
+  }
+}
+
+// Whether each marker's total is the number of its own sightings.
+pub spec fn are_totals_of(by_marker: [Size], sightings: [Sighting]) -> Bool {
+  every marker, total in by_marker {
+    total == sightings.count(sighting => sighting.marker == marker)
+  }
+}
 
 // Whether each of the block's offsets is that of one of its own data bytes.
 spec fn is_well_placed(geometry: Geometry, block: Block) -> Bool {
@@ -33,8 +52,11 @@ pub type Census {
   open: Block = Block { number: 0, sightings: [] },
   total: Size = 0,
   by_marker: List<Size>,
-  returned: ProofOnly<List<Block>> = proof_only([]),  // All that `add` has handed back.
+  returned: ProofOnly<List<Block>> = proof_only([]),         // All that `add` has handed back.
+  pub readonly hits: ProofOnly<List<Hit>> = proof_only([]),  // All that `add` has been given.
 }
+  claim are_sightings_of(@geometry, sightings_in(@returned) + @open.sightings, @hits)
+  claim are_totals_of(@by_marker, sightings_in(@returned) + @open.sightings)
   claim @total == count_in(@returned) + @open.sightings.size and @total == @by_marker.sum()
   claim is_run(@geometry, @returned, 0) and is_well_placed(@geometry, @open)
   claim @open.number == @returned.size and @open.number == block_of(@geometry, @searched)
@@ -42,6 +64,9 @@ pub type Census {
     or (@searched > 0 and block_of(@geometry, @searched - 1) == @open.number)
 
 pub fn Census.new(geometry: Geometry, marker_count: Size) -> Census {
+  claim result.geometry == geometry and result.by_marker.size == marker_count
+  claim result.hits.is_empty() and result.returned.is_empty()
+
   Census { geometry, by_marker: List.filled(marker_count, 0) }
 }
 
@@ -53,11 +78,16 @@ pub fn Census.add(edit self, batch: Batch) -> List<Block> {
   require every i in 1..batch.hits.size { batch.hits[i - 1] < batch.hits[i] }
 
   claim @total == old @total + batch.hits.size
-  claim @returned == old @returned + result
+  claim @returned == old @returned + result and @hits == old @hits + batch.hits
+  claim @by_marker.size == old @by_marker.size
   claim @searched == batch.end and @geometry == old @geometry
 
   var complete = List<Block>()
   for i, hit in batch.hits {
+    spec listed = sightings_in(old @returned) + sightings_in(complete) + @open.sightings
+
+    invariant are_sightings_of(@geometry, listed, old @hits + batch.hits[..i])
+    invariant are_totals_of(@by_marker, listed) and @by_marker.size == old @by_marker.size
     invariant @total == old @total + i and @total == @by_marker.sum()
     invariant count_in(complete) + @open.sightings.size == old @open.sightings.size + i
     invariant is_run(@geometry, complete, old @open.number) and is_well_placed(@geometry, @open)
@@ -84,6 +114,7 @@ pub fn Census.add(edit self, batch: Batch) -> List<Block> {
   advance(edit @open, block_of(@geometry, batch.end), edit complete)
   @searched = batch.end
   @returned = proof_only(@returned + complete)
+  @hits = proof_only(@hits + batch.hits)
   complete
 }
 
@@ -92,6 +123,9 @@ pub fn Census.finish(take self) -> (List<Block>, Totals) {
   spec all = (old @returned) + result.0
   claim result.1.hits == old @total and result.1.hits == count_in(all)
   claim result.1.hits == result.1.by_marker.sum()
+  claim are_sightings_of(old @geometry, sightings_in(all), old @hits)
+  claim are_totals_of(result.1.by_marker, sightings_in(all))
+    and result.1.by_marker.size == old @by_marker.size
   claim is_run(old @geometry, all, 0) and result.1.blocks == all.size
   claim result.1.blocks
     == old (if @searched == 0 { 0 } else { block_of(@geometry, @searched - 1) + 1 })
@@ -104,6 +138,7 @@ pub fn Census.finish(take self) -> (List<Block>, Totals) {
 // Moves blocks from `open` to `complete`, until the open one has this number.
 fn advance(edit open: Block, number: Size, edit complete: List<Block>) {
   claim if old open.number < number { open.sightings.is_empty() } else { open == old open }
+  claim sightings_in(complete) + open.sightings == old (sightings_in(complete) + open.sightings)
 
   while open.number < number {
     next = Block { number: open.number + 1, sightings: [] }

@@ -25,6 +25,12 @@ pub spec fn is_in_block(geometry: Geometry, raw_offset: Int, block: Int) -> Bool
   block * block_size <= raw_offset < (block + 1) * block_size
 }
 
+// A data byte is in the same page and column, whichever way it's numbered.
+pub spec fn raw_offset_of(geometry: Geometry, data_offset: Int) -> Int {
+  (page, column) = (data_offset / geometry.data_size, data_offset % geometry.data_size)
+  page * (geometry.data_size + geometry.spare_size) + column
+}
+
 // The data bytes in a piece of the dump, which starts at `raw_offset`.
 pub spec fn data_in(geometry: Geometry, raw_offset: Int, piece: [u8]) -> [u8] {
   last = piece.last() else return []
@@ -36,6 +42,7 @@ pub spec fn data_in(geometry: Geometry, raw_offset: Int, piece: [u8]) -> [u8] {
 pub fn to_raw(geometry: Geometry, data_offset: Size) -> Int {
   claim same as walk.to_raw
   claim result >= 0 and not is_spare(geometry, result)
+  claim result == raw_offset_of(geometry, data_offset)
 
   prove every i in 0..data_offset + 1 {
     if walk.to_raw.reaches(i) {
@@ -114,7 +121,7 @@ pub proof fn data_joins(geometry: Geometry, raw_offset: Int, first: [u8], second
 // The dump has each data byte at the raw offset that's given for it.
 pub proof fn finds_the_byte(geometry: Geometry, dump: [u8], data_offset: Size) {
   require data_offset < data_in(geometry, 0, dump).size
-  claim dump.get(to_raw(geometry, data_offset)) == data_in(geometry, 0, dump)[data_offset]
+  claim dump.get(raw_offset_of(geometry, data_offset)) == data_in(geometry, 0, dump)[data_offset]
 
   data_by_page(
     geometry,
