@@ -1,7 +1,10 @@
 // Writes the census as text.
+part proofs/report
+
 import ./census { Block, Sighting, Totals }
 import ./geometry { Geometry, block_start }
 import ./markers { Marker }
+import ./wording { hex_digit, in_hex, offset_text }
 
 // Adds a heading for each block, and under it a line for each marker that it holds, in the order of
 // the marker list.
@@ -57,16 +60,34 @@ pub fn add_summary(edit out: List<u8>, markers: [Marker], totals: Totals) {
 // Adds a space and the offset in hex. It writes 16 digits, with the real ones first, and then drops
 // the rest.
 inline fn add_offset(edit out: List<u8>, raw_offset: Int) {
+  claim raw_offset >= 0 and out == old out + offset_text(raw_offset)
+
   digit_count = (u64(raw_offset) | 1).bit_width().ceil_div(4)
   digits = u64(raw_offset) << (64 - 4 * digit_count)
   out.extend(" 0x")
   out.put_be64(hex_digits(u32(digits >> 32)))
   out.put_be64(hex_digits(u32.wrap(digits)))
+  spec written = out[old out.size + 3..]
+  proof eight_bytes(hex_digits(u32(digits >> 32)))
+  proof eight_bytes(hex_digits(u32.wrap(digits)))
+  prove every i in 0..16 { written[i] == hex_digit(nibble(digits, 15 - i)) } by {
+    halves(digits, 15 - i)
+  }
+
+  proof counts_digits(u64(raw_offset), digit_count)
+  proof digits_in_hex(u64(raw_offset), digit_count)
+  prove every i in 0..digit_count { written[i] == in_hex(raw_offset)[i] } by {
+    moves_to_top(u64(raw_offset), digit_count, i)
+  }
+
+  prove written[..digit_count] == in_hex(raw_offset)
   out.truncate(out.size - 16 + digit_count)
 }
 
 // Returns the number's eight hex digits, one in each byte.
 fn hex_digits(number: u32) -> u64 {
+  claim every k in 0..8 { u8.wrap(result >> (8 * k)) == hex_digit(nibble(number, k)) }
+
   halves = (u64(number) | (u64(number) << 16)) & 0x0000_ffff_0000_ffff
   bytes = (halves | (halves << 8)) & 0x00ff_00ff_00ff_00ff
   nibbles = (bytes | (bytes << 4)) & 0x0f0f_0f0f_0f0f_0f0f
