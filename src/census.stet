@@ -1,6 +1,8 @@
 // Sorts the hits into blocks, and counts them. A block is handed back as soon as it's complete, so
 // only one is ever kept here.
-import ./geometry { Geometry, block_of, is_in_block, is_spare, raw_offset_of, to_raw }
+import ./geometry {
+  Geometry, block_of, is_in_block, is_spare, never_goes_back, raw_offset_of, to_raw,
+}
 import ./search { Batch, Hit }
 
 pub data Sighting { marker: Size, raw_offset: Int }
@@ -31,9 +33,13 @@ pub spec fn are_totals_of(by_marker: [Size], sightings: [Sighting]) -> Bool {
   }
 }
 
-// Whether each of the block's offsets is that of one of its own data bytes.
+pub spec fn is_in_order(sightings: [Sighting]) -> Bool {
+  sightings.sorted((a, b) => a.raw_offset < b.raw_offset)
+}
+
+// Whether the block's offsets are in order, and each is that of one of its own data bytes.
 spec fn is_well_placed(geometry: Geometry, block: Block) -> Bool {
-  every sighting in block.sightings {
+  is_in_order(block.sightings) and every sighting in block.sightings {
     is_in_block(geometry, sighting.raw_offset, block.number)
       and not is_spare(geometry, sighting.raw_offset)
   }
@@ -60,6 +66,9 @@ pub type Census {
   claim @total == count_in(@returned) + @open.sightings.size and @total == @by_marker.sum()
   claim is_run(@geometry, @returned, 0) and is_well_placed(@geometry, @open)
   claim @open.number == @returned.size and @open.number == block_of(@geometry, @searched)
+  claim every sighting in @open.sightings {
+    sighting.raw_offset <= raw_offset_of(@geometry, @searched)
+  }
   claim @open.sightings.is_empty()
     or (@searched > 0 and block_of(@geometry, @searched - 1) == @open.number)
 
@@ -92,6 +101,13 @@ pub fn Census.add(edit self, batch: Batch) -> List<Block> {
     invariant count_in(complete) + @open.sightings.size == old @open.sightings.size + i
     invariant is_run(@geometry, complete, old @open.number) and is_well_placed(@geometry, @open)
     invariant @open.number == old @open.number + complete.size
+
+    spec reached = if i == 0 { @searched } else { batch.hits[i - 1].data_offset }
+
+    invariant every sighting in @open.sightings {
+      sighting.raw_offset <= raw_offset_of(@geometry, reached)
+    }
+
     invariant if i == 0 {
       @open == old @open
     } else {
@@ -99,6 +115,11 @@ pub fn Census.add(edit self, batch: Batch) -> List<Block> {
     }
 
     advance(edit @open, block_of(@geometry, hit.data_offset), edit complete)
+    proof never_goes_back(
+      @geometry,
+      if i == 0 { @searched } else { batch.hits[i - 1].data_offset },
+      hit.data_offset,
+    )
     raw_offset = to_raw(@geometry, hit.data_offset)
     @open.sightings.push(Sighting { marker: hit.marker, raw_offset })
     @by_marker[hit.marker] += 1
@@ -112,6 +133,7 @@ pub fn Census.add(edit self, batch: Batch) -> List<Block> {
   }
 
   advance(edit @open, block_of(@geometry, batch.end), edit complete)
+  proof never_goes_back(@geometry, batch.hits.last()?.data_offset else @searched, batch.end)
   @searched = batch.end
   @returned = proof_only(@returned + complete)
   @hits = proof_only(@hits + batch.hits)

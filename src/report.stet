@@ -1,10 +1,13 @@
 // Writes the census as text.
 part proofs/report
 
-import ./census { Block, Sighting, Totals }
+import ./census { Block, Sighting, Totals, is_in_order }
 import ./geometry { Geometry, block_start }
 import ./markers { Marker }
-import ./wording { hex_digit, in_hex, offset_text }
+import ./wording {
+  block_text, counted, hex_digit, in_hex, marker_line, marker_lines, offset_text, offsets_text,
+  sightings_of, summary_text, total_lines,
+}
 
 // Adds a heading for each block, and under it a line for each marker that it holds, in the order of
 // the marker list.
@@ -14,7 +17,15 @@ pub fn add_blocks(
   markers: [Marker],
   take complete: List<Block>,
 ) {
-  for edit block in complete {
+  proved require every block in complete { is_in_order(block.sightings) }
+  claim out == old out + complete.flat_map(block => block_text(geometry, markers, block))
+
+  for i, edit block in complete {
+    invariant complete.size == old complete.size and complete[i..] == (old complete)[i..]
+    invariant out
+      == old out + (old complete)[..i].flat_map(done => block_text(geometry, markers, done))
+
+    spec (earlier, unsorted) = (out, block)
     out.extend("block ")
     out.extend_number(block.number, 10)
     out.extend(" at")
@@ -25,36 +36,72 @@ pub fn add_blocks(
 
     // The sort is stable, so each marker's offsets stay in order.
     block.sightings.sort_by_int(sighting => sighting.marker)
+    proof same_lines(markers, block.sightings, unsorted.sightings, markers.size)
     add_sightings(edit out, markers, block.sightings)
+    prove out == earlier + block_text(geometry, markers, unsorted)
   }
 }
 
 fn add_sightings(edit out: List<u8>, markers: [Marker], sightings: [Sighting]) {
+  proved require sightings.sorted((a, b) => a.marker < b.marker)
+  claim out == old out + marker_lines(markers, sightings, markers.size)
+
   var start: Size = 0
+  spec var next = 0  // The first marker that hasn't had its turn.
   while start < sightings.size {
+    invariant 0 <= next <= markers.size and start <= sightings.size
+    invariant every i, sighting in sightings { (i < start) == (sighting.marker < next) }
+    invariant out == old out + marker_lines(markers, sightings, next)
+
     marker = sightings[start].marker
     var end = start + 1
-    while end < sightings.size and sightings[end].marker == marker { end += 1 }
+    while end < sightings.size and sightings[end].marker == marker {
+      invariant start < end <= sightings.size
+        and every i in start..end { sightings[i].marker == marker }
 
+      end += 1
+    }
+
+    spec earlier = out
     out.extend("  ")
     out.extend(markers[marker].name)
     out.push(' ')
     out.extend_number(end - start, 10)
     out.push(':')
-    for sighting in sightings[start..end] { add_offset(edit out, sighting.raw_offset) }
+    add_offsets(edit out, sightings[start..end])
     out.push('\n')
+    prove out == earlier + marker_line(markers[marker].name, sightings[start..end])
+    proof no_lines(markers, sightings, next, marker)
+    proof run_of_marker(sightings, marker, start, end)
+    spec next = marker + 1
     start = end
   }
+
+  proof no_lines(markers, sightings, next, markers.size)
+}
+
+inline fn add_offsets(edit out: List<u8>, sightings: [Sighting]) {
+  claim out == old out + offsets_text(sightings)
+
+  for sighting in sightings { add_offset(edit out, sighting.raw_offset) }
 }
 
 // Adds the dump's total, and then each marker's, even if that's 0.
 pub fn add_summary(edit out: List<u8>, markers: [Marker], totals: Totals) {
+  claim out == old out + summary_text(markers, totals)
+
   out.extend("total: ")
   add_counted(edit out, totals.hits, "marker")
   out.extend(" in ")
   add_counted(edit out, totals.blocks, "block")
   out.push('\n')
-  for i, marker in markers { out.extend("  {marker.name} {totals.by_marker[i]}\n") }
+  spec heading = out
+  for i, marker in markers {
+    invariant i <= totals.by_marker.size
+      and out == heading + total_lines(markers, totals.by_marker, i)
+
+    out.extend("  {marker.name} {totals.by_marker[i]}\n")
+  }
 }
 
 // Adds a space and the offset in hex. It writes 16 digits, with the real ones first, and then drops
@@ -97,6 +144,8 @@ fn hex_digits(number: u32) -> u64 {
 
 // Int.with_noun would put commas in the number, which scripts would trip over.
 fn add_counted(edit out: List<u8>, count: Size, noun: Str) {
+  claim out == old out + counted(count, noun)
+
   out.extend_number(count, 10)
   out.push(' ')
   out.extend(noun)

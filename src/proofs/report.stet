@@ -53,3 +53,51 @@ proof fn moves_to_top(number: u64, count: Int, i: Int) {
   require has_digits(number, count), 0 <= i < count
   claim nibble(number <<% (64 - 4 * count), 15 - i) == nibble(number, count - 1 - i) by bits
 }
+
+// A stable sort by marker leaves each marker's sightings as they were.
+proof fn sort_keeps_sightings(sorted: [Sighting], unsorted: [Sighting], marker: Int) {
+  require keeps_ties(sorted, unsorted, (a, b) => a.marker < b.marker), is_in_order(unsorted)
+  claim sightings_of(sorted, marker) == sightings_of(unsorted, marker)
+
+  prove every j in 0..sorted.size {
+    every i in 0..j {
+      sorted[i].marker != sorted[j].marker or sorted[i].raw_offset <= sorted[j].raw_offset
+    }
+  } by {
+    tied_items_kept_order(sorted, unsorted, i, j, (a, b) => a.marker < b.marker)
+  }
+
+  permutation_filter(sorted, unsorted, sighting => sighting.marker == marker)
+  permutation_sorted(
+    sightings_of(sorted, marker),
+    sightings_of(unsorted, marker),
+    (a, b) => a.raw_offset < b.raw_offset,
+  )
+}
+
+proof fn same_lines(markers: [Marker], sorted: [Sighting], unsorted: [Sighting], count: Int) {
+  require keeps_ties(sorted, unsorted, (a, b) => a.marker < b.marker), is_in_order(unsorted)
+  claim marker_lines(markers, sorted, count) == marker_lines(markers, unsorted, count)
+
+  if count > 0 {
+    same_lines(markers, sorted, unsorted, count - 1)
+    sort_keeps_sightings(sorted, unsorted, count - 1)
+  }
+}
+
+proof fn no_lines(markers: [Marker], sightings: [Sighting], from: Int, to: Int) {
+  require 0 <= from <= to <= markers.size,
+    every sighting in sightings { not (from <= sighting.marker < to) }
+  decreases to - from
+  claim marker_lines(markers, sightings, to) == marker_lines(markers, sightings, from)
+
+  if from < to { no_lines(markers, sightings, from, to - 1) }
+}
+
+proof fn run_of_marker(sightings: [Sighting], marker: Int, start: Int, end: Int) {
+  require 0 <= start <= end <= sightings.size
+  require every i, sighting in sightings { (sighting.marker == marker) == (start <= i < end) }
+  claim sightings_of(sightings, marker) == sightings[start..end]
+
+  prove sightings == sightings[..start] + sightings[start..end] + sightings[end..]
+}
