@@ -53,12 +53,13 @@ spec fn is_run(geometry: Geometry, blocks: [Block], first: Int) -> Bool {
 }
 
 pub type Census {
-  geometry: Geometry,
-  searched: Size = 0,  // Every hit before this data offset has been added.
+  pub readonly geometry: Geometry,
+  pub readonly searched: Size = 0,  // Every hit before this data offset has been added.
   open: Block = Block { number: 0, sightings: [] },
   total: Size = 0,
   by_marker: List<Size>,
-  returned: ProofOnly<List<Block>> = proof_only([]),         // All that `add` has handed back.
+  // All that `add` has handed back.
+  pub readonly returned: ProofOnly<List<Block>> = proof_only([]),
   pub readonly hits: ProofOnly<List<Hit>> = proof_only([]),  // All that `add` has been given.
 }
   claim are_sightings_of(@geometry, sightings_in(@returned) + @open.sightings, @hits)

@@ -29,6 +29,9 @@ Options is cli.Cli {
 type Failure = partial_block(Text) | bad_input(Text) | lost_output(Text)
 
 fn prepare(options: Options) -> Job fails Failure {
+  // The markers that are searched for are the ones that the report names.
+  claim if succeeds { result.finder.markers == result.markers }
+
   text = io.read(options.markers.path()) catch e { fail :bad_input("{e}") }
   listed = markers.parse(text) catch e { fail :bad_input("{options.markers.text()}: {e}") }
   finder = Finder.compile(listed)

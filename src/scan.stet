@@ -4,12 +4,13 @@ import cores
 import io
 import tasks
 import ./census { Census }
-import ./geometry { Geometry, Positive }
+import ./geometry { Geometry, Positive, data_in }
 import ./markers { Marker }
 import ./report
 import ./schedule { Outcome, Schedule }
-import ./search { Finder }
-import ./stretch { Stretch }
+import ./search { Finder, are_all_hits }
+import ./stretch { Stretch, more_data_keeps_hits }
+import ./wording { block_text }
 
 pub data Job { geometry: Geometry, markers: List<Marker>, finder: Finder, piece_size: Positive }
 
@@ -58,6 +59,13 @@ fn scan_file(job: Job, file: io.File, size: Size) fails ScanError {
 }
 
 fn take_turns(job: Job, file: io.File, size: Size, is_leader: Bool) fails ScanError {
+  // What's handed in for a piece comes from that piece's place in the file.
+  claim before Turns.hand_in(number, outcome) {
+    last search_piece(at: from) returned found
+      and from == number * job.piece_size
+      and identical(found, outcome)
+  }
+
   var buffer = List.filled(job.piece_size, u8(0)), progress = Progress.new(job)
 
   // The wait is canceled only if the leader has failed.
@@ -81,6 +89,19 @@ fn take_turns(job: Job, file: io.File, size: Size, is_leader: Bool) fails ScanEr
 }
 
 fn search_piece(job: Job, file: io.File, at: Size, edit piece: [u8]) -> Outcome {
+  claim io.File.read_at.calls.size <= 1
+  claim if result is :searched(stretch) {
+    stretch.data == data_in(job.geometry, at, piece)
+      and stretch.taken == 0
+      and if job.finder.automaton_is_right() { stretch.is_right(job.finder) }
+  }
+
+  claim every dump: List<u8> {
+    if result is :searched(_) and io.holds(file.name, dump) and piece.size > 0 {
+      appears_at(dump, piece, at)
+    }
+  }
+
   size = file.read_at(at, edit piece) catch e { return :unreadable(e) }
   if size < piece.size { return :unreadable(file.error(:busy)) }  // The file has become shorter.
   :searched(Stretch.of(job.geometry, job.finder, at, piece))
@@ -107,6 +128,10 @@ type Stream { dump: io.Reader, piece_size: Positive, raw_size: Size = 0, has_end
 
 // Returns the next piece's raw offset and bytes.
 fn Stream.next(edit self) -> (Size, List<u8>)? fails ScanError {
+  claim if succeeds and result is some((at, piece)) {
+    at == old @raw_size and @raw_size == at + piece.size
+  }
+
   var piece = List<u8>()
   piece.reserve(@piece_size)
   while piece.size < @piece_size and not @has_ended {
@@ -126,7 +151,21 @@ fn Stream.next(edit self) -> (Size, List<u8>)? fails ScanError {
 // The dump from its start, as far as its stretches have been joined.
 type Progress { so_far: Stretch, census: Census, unwritten: List<u8> = [] }
 
+// Whether the census has been given just the occurrences that start in the data that's been
+// searched.
+spec fn Progress.has_counted_all(self, job: Job) -> Bool {
+  are_all_hits(@census.hits, job.finder.markers, @so_far.data, 0, @so_far.searched)
+    and @so_far.taken == @so_far.searched
+}
+
+spec fn Progress.is_right(self, job: Job) -> Bool {
+  @so_far.is_right(job.finder) and @has_counted_all(job)
+}
+
 fn Progress.new(job: Job) -> Progress {
+  claim result.so_far.data.is_empty() and result.census.geometry == job.geometry
+  claim if job.finder.automaton_is_right() { result.is_right(job) }
+
   Progress { so_far: Stretch.new(), census: Census.new(job.geometry, job.markers.size) }
 }
 
@@ -144,11 +183,24 @@ fn Progress.add_outcome(edit self, job: Job, take outcome: Outcome) fails ScanEr
 }
 
 fn Progress.add(edit self, job: Job, take next: Stretch) {
+  claim @so_far.data == old @so_far.data + next.data
+  claim if old @is_right(job) and next.is_right(job.finder) and next.taken == 0 { @is_right(job) }
+
+  proof if @is_right(job) {
+    more_data_keeps_hits(job.finder, @census.hits, @so_far.data, next.data, 0, @so_far.searched)
+  }
+
   @so_far.append(job.finder, next)
   @count_hits(job)
 }
 
 fn Progress.count_hits(edit self, job: Job) {
+  // The text for each block is added once, as the census hands it over.
+  claim @unwritten
+    == old @unwritten + @census.returned[old @census.returned.size..].flat_map(
+      block => block_text(job.geometry, job.markers, block)
+    )
+
   complete = @census.add(@so_far.take_batch())
   report.add_blocks(edit @unwritten, job.geometry, job.markers, complete)
 }
@@ -158,9 +210,20 @@ fn Progress.flush(edit self) fails ScanError {
   @unwritten.clear()
 }
 
-fn Progress.finish(take self, job: Job) fails ScanError {
+fn Progress.count_the_rest(edit self, job: Job) {
+  spec data = old @so_far.data
+  claim if old @is_right(job) {
+    are_all_hits(@census.hits, job.finder.markers, data, 0, data.size)
+  }
+
+  claim @census.searched == data.size
+
   @so_far.finish(job.finder)
   @count_hits(job)
+}
+
+fn Progress.finish(take self, job: Job) fails ScanError {
+  @count_the_rest(job)
   (last_blocks, totals) = @census.finish()
   report.add_blocks(edit @unwritten, job.geometry, job.markers, last_blocks)
   report.add_summary(edit @unwritten, job.markers, totals)

@@ -3,7 +3,7 @@ part of stretch
 
 // With a full lookahead, no byte that comes later can complete a marker in the part that's
 // searched.
-proof fn more_data_keeps_hits(
+pub proof fn more_data_keeps_hits(
   finder: Finder,
   hits: [Hit],
   data: [u8],
