@@ -30,9 +30,18 @@ InvalidList is Shown {
 const name_bytes = ascii_set_where(c => c is 'a'..='z' | 'A'..='Z' | '0'..='9' | '_' | '-' | '.')
 
 pub fn parse(text: [u8]) -> List<Marker> fails InvalidList {
+  // Two markers with the same bytes would count one occurrence twice.
+  claim if succeeds { result.all_distinct(marker => marker.bytes) }
+  claim if succeeds {
+    result.all_distinct(marker => marker.name) and not result.is_empty()
+  }
+
   var markers = List<Marker>(), names = Set<Text>(), patterns = Set<List<u8>>()
   var line_number = 0
   for line in text.split('\n') {
+    invariant every earlier in markers { names.has(earlier.name) and patterns.has(earlier.bytes) }
+    invariant markers.all_distinct(each => each.name) and markers.all_distinct(each => each.bytes)
+
     line_number += 1
     parsed = parse_line(line) catch problem { fail :bad_line(line_number, problem) }
     marker = parsed else continue
