@@ -103,3 +103,34 @@ test "a list in which most markers would share an anchor is left to the automato
   expect finder?.automaton?.markers.size == 32
   expect_plain_hits(patterns, patterns.flatten())
 }
+
+// The proofs take this for granted, as `automaton_is_right`.
+test "the automaton adds just its own markers' occurrences, and keeps the hits it's given" (
+  seed: u16,
+  alphabet: Alphabet,
+  given: List<Hit>,
+) {
+  var rng = random.new(seed)
+  count = 1 + rng.below(1 << rng.below(8))
+  var patterns = samples.patterns(edit rng, alphabet, count, 1)
+  for size in [1 + rng.below(3), 257 + rng.below(50)] {
+    long_or_short = samples.stream(edit rng, alphabet, patterns, size)
+    patterns.push_unique(long_or_short)
+  }
+
+  text = samples.stream(edit rng, alphabet, patterns, 1500) + patterns[patterns.size - 1]
+  finder = Finder.compile(patterns.map(bytes => Marker { name: "m", bytes }))
+  automaton = finder?.automaton else panic("the sieve takes neither of the last two markers")
+  own = plain_find_all(patterns, text).filter(hit => automaton.markers.has(hit.marker))
+  expect automaton.add_hits(text, given).sorted() == (given + own).sorted()
+}
+
+test "ordinary markers of 4 to 256 bytes need no automaton, so their search is all proved" {
+  var rng = random.new(1)
+  markers = List.filled_by(each(1, 50, 3000), i => Marker {
+    name: "m",
+    bytes: samples.bytes_from(edit rng, :any_byte, 4 + i % 253),
+  })
+
+  expect Finder.compile(markers) is some(finder) and finder.automaton is none
+}
