@@ -275,7 +275,6 @@ pub inline fn Anchors.find_at(self, text: [u8], at: Size, edit hits: List<Hit>) 
   claim is_found_to(@added, text, hits, at + 1)
 
   gram = text.le32(at) else return
-  proof loads_gram(text, at)
   prove every _, anchored in @added {
     if appears_at(text, anchored.bytes, at - anchored.anchor_at) {
       @entries[anchored.entry].gram == gram
@@ -287,7 +286,6 @@ pub inline fn Anchors.find_at(self, text: [u8], at: Size, edit hits: List<Hit>) 
 
   var link = slot.first
   while link != 0 {
-    invariant link <= @entries.size
     invariant link == 0
       or slot_of(@entries[link - 1].gram, @slots.size) == slot_of(gram, @slots.size)
     invariant is_found_to_link(@added, text, hits, at, link)

@@ -51,12 +51,7 @@ pub fn Buckets.add(edit self, anchor: [u8]) {
   }
 
   @counts[best] = @counts_with(best, anchor)
-  for i, byte in anchor {
-    invariant every j in 0..i { (@tables[j][anchor[j] & 63] & (u8(1) << best)) != 0 }
-    invariant @accepts_all_of(old self)
-
-    @tables[i][byte & 63] |= u8(1) << best
-  }
+  for i, byte in anchor { @tables[i][byte & 63] |= u8(1) << best }
 }
 
 // Returns what the bucket's counts would be with the anchor in it.
@@ -101,8 +96,6 @@ pub simd fn Buckets.pick_rows(self, group: [u8]) -> u64 {
     group.prefetch(at + 8 * row_size)
     var agreed = [u8(0); row_size]
     for k in 0..row_size {
-      invariant every j in 0..k { (agreed[j] != 0) == @accepts_at(group, at + j) }
-
       agreed[k] = first[row[k] & 63]
         & second[row[k + 1] & 63]
         & third[row[k + 2] & 63]

@@ -97,7 +97,6 @@ pub fn Census.add(edit self, batch: Batch) -> List<Block> {
     spec listed = sightings_in(old @returned) + sightings_in(complete) + @open.sightings
 
     invariant are_sightings_of(@geometry, listed, old @hits + batch.hits[..i])
-    invariant are_totals_of(@by_marker, listed) and @by_marker.size == old @by_marker.size
     invariant @total == old @total + i and @total == @by_marker.sum()
     invariant count_in(complete) + @open.sightings.size == old @open.sightings.size + i
     invariant is_run(@geometry, complete, old @open.number) and is_well_placed(@geometry, @open)

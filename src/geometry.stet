@@ -114,7 +114,6 @@ pub proof fn data_joins(geometry: Geometry, raw_offset: Int, first: [u8], second
 
   if second.size > 0 {
     data_joins(geometry, raw_offset, first, second[..second.size - 1])
-    prove (first + second)[..first.size + second.size - 1] == first + second[..second.size - 1]
   }
 }
 
@@ -140,10 +139,11 @@ pub fn strip_spare(geometry: Geometry, raw_offset: Size, piece: [u8], edit out: 
   page_size = geometry.page_size()
   var at = 0, column = raw_offset % page_size
   while at < piece.size {
-    invariant 0 <= column < page_size
     invariant out == walk.strip_spare.after(at).out
     invariant at == piece.size or column == walk.strip_spare.after(at).column
     invariant at == piece.size or column == (raw_offset + at) % page_size
+
+    // The output has the data of the part that's done.
     invariant at <= piece.size and out == old out + data_in(geometry, raw_offset, piece[..at])
 
     // These are where the page's data and the page itself end, unless the piece ends first.
@@ -156,7 +156,6 @@ pub fn strip_spare(geometry: Geometry, raw_offset: Size, piece: [u8], edit out: 
     }
 
     proof data_in_page(geometry, raw_offset, piece, at, page_end)
-    proof moves_along(raw_offset + at, page_size, page_size - column)
     out.extend(piece[at..data_end])
     at = page_end
     column = 0

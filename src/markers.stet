@@ -40,7 +40,6 @@ pub fn parse(text: [u8]) -> List<Marker> fails InvalidList {
   var line_number = 0
   for line in text.split('\n') {
     invariant every earlier in markers { names.has(earlier.name) and patterns.has(earlier.bytes) }
-    invariant markers.all_distinct(each => each.name) and markers.all_distinct(each => each.bytes)
 
     line_number += 1
     parsed = parse_line(line) catch problem { fail :bad_line(line_number, problem) }

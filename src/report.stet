@@ -21,7 +21,6 @@ pub fn add_blocks(
   claim out == old out + complete.flat_map(block => block_text(geometry, markers, block))
 
   for i, edit block in complete {
-    invariant complete.size == old complete.size and complete[i..] == (old complete)[i..]
     invariant out
       == old out + (old complete)[..i].flat_map(done => block_text(geometry, markers, done))
 
@@ -49,20 +48,13 @@ fn add_sightings(edit out: List<u8>, markers: [Marker], sightings: [Sighting]) {
   var start: Size = 0
   spec var next = 0  // The first marker that hasn't had its turn.
   while start < sightings.size {
-    invariant 0 <= next <= markers.size and start <= sightings.size
     invariant every i, sighting in sightings { (i < start) == (sighting.marker < next) }
     invariant out == old out + marker_lines(markers, sightings, next)
 
     marker = sightings[start].marker
     var end = start + 1
-    while end < sightings.size and sightings[end].marker == marker {
-      invariant start < end <= sightings.size
-        and every i in start..end { sightings[i].marker == marker }
+    while end < sightings.size and sightings[end].marker == marker { end += 1 }
 
-      end += 1
-    }
-
-    spec earlier = out
     out.extend("  ")
     out.extend(markers[marker].name)
     out.push(' ')
@@ -70,7 +62,6 @@ fn add_sightings(edit out: List<u8>, markers: [Marker], sightings: [Sighting]) {
     out.push(':')
     add_offsets(edit out, sightings[start..end])
     out.push('\n')
-    prove out == earlier + marker_line(markers[marker].name, sightings[start..end])
     proof no_lines(markers, sightings, next, marker)
     proof run_of_marker(sightings, marker, start, end)
     spec next = marker + 1
@@ -127,7 +118,6 @@ inline fn add_offset(edit out: List<u8>, raw_offset: Int) {
     moves_to_top(u64(raw_offset), digit_count, i)
   }
 
-  prove written[..digit_count] == in_hex(raw_offset)
   out.truncate(out.size - 16 + digit_count)
 }
 

@@ -9,7 +9,7 @@ import ./markers { Marker }
 import ./report
 import ./schedule { Outcome, Schedule }
 import ./search { Finder, are_all_hits }
-import ./stretch { Stretch, more_data_keeps_hits }
+import ./stretch { Stretch }
 import ./wording { block_text }
 
 pub data Job { geometry: Geometry, markers: List<Marker>, finder: Finder, piece_size: Positive }
@@ -185,10 +185,6 @@ fn Progress.add_outcome(edit self, job: Job, take outcome: Outcome) fails ScanEr
 fn Progress.add(edit self, job: Job, take next: Stretch) {
   claim @so_far.data == old @so_far.data + next.data
   claim if old @is_right(job) and next.is_right(job.finder) and next.taken == 0 { @is_right(job) }
-
-  proof if @is_right(job) {
-    more_data_keeps_hits(job.finder, @census.hits, @so_far.data, next.data, 0, @so_far.searched)
-  }
 
   @so_far.append(job.finder, next)
   @count_hits(job)

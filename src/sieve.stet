@@ -10,8 +10,8 @@ part proofs/sieve
 
 import masks
 import ./anchors {
-  Added, Anchored, Anchors, Gram, gram_at, gram_of, gram_size, loads_gram, can_skip, has_anchor_at,
-  has_no_anchor, is_found_to,
+  Added, Anchored, Anchors, Gram, can_skip, gram_at, gram_of, gram_size, has_anchor_at,
+  has_no_anchor, is_found_to, loads_gram,
 }
 import ./buckets { Buckets, still_accepts }
 import ./search { Hit, times_found }
@@ -109,14 +109,7 @@ fn admit(edit filter: Filter, bytes: [u8]) {
   }
 
   var bits = [u8(0xff); gram_size]
-  for i, byte in bytes {
-    invariant every j in 0..gram_size {
-      bits[j] == if j < i { bit_for[bytes[j] & 15] } else { 0xff }
-    }
-
-    bits[i] = bit_for[byte & 15]
-  }
-
+  for i, byte in bytes { bits[i] = bit_for[byte & 15] }
   gram = Gram(bytes.load_le64_padded())
   filter[word_for(gram)] &= ~bits.load_le32(0)
   proof loads_gram(bits, 0)
@@ -125,7 +118,6 @@ fn admit(edit filter: Filter, bytes: [u8]) {
     passes(filter, gram_of(bytes[0], bytes[1], bytes[2], bytes.get(3) else after))
   } by {
     word_ignores_last(bytes[0], bytes[1], bytes[2], bytes.get(3) else after)
-    word_ignores_last(bytes[0], bytes[1], bytes[2], bytes.get(3) else 0)
     clears_bits(
       (old filter)[word_for(gram)],
       bits[0],
@@ -151,8 +143,6 @@ pub fn Sieve.find_all(self, text: [u8], edit hits: List<Hit>) {
 
   var at: Size = 0, passed = [u32(0); group_rows]
   while at + row_reach <= text.size {
-    invariant at <= text.size and is_found_to(@added(), text, hits, at)
-
     row_count = min((text.size - at - gram_size + 1) / row_size, group_rows)
     group = text[at..at + row_count * row_size + gram_size - 1]
     @find_in_group(text, at, group, edit passed, edit hits)
@@ -163,7 +153,6 @@ pub fn Sieve.find_all(self, text: [u8], edit hits: List<Hit>) {
   var last_row = [u8(0); row_reach]
   last_row[..text.size - at].copy_from(text[at..])
   @find_in_group(text, at, last_row, edit passed, edit hits)
-  proof unfold is_found_to(@added(), text, hits, at + row_size)
 }
 
 // Finds the markers whose anchors start in the group's rows, which are those of the text at
@@ -182,6 +171,7 @@ inline fn Sieve.find_in_group(
   claim is_found_to(@added(), text, hits, end)
 
   if @is_blank(group) {
+    // Every gram here is the same, and it's no marker's anchor.
     proof blank_has_no_anchor(@added(), text, start, group)
     proof can_skip(@added(), text, hits, start, end)
     return
@@ -228,7 +218,6 @@ inline fn Sieve.find_in_group(
     spec done = row + 1
     if passed[row] == u32.max_value() and @is_blank(group[at..at + row_reach]) {
       proof blank_has_no_anchor(@added(), text, start + at, group[at..at + row_reach])
-      proof can_skip(@added(), text, hits, start + at, start + at + row_size)
       continue
     }
 
@@ -255,8 +244,6 @@ fn Sieve.look_up(self, text: [u8], row_start: Size, passed: u32, edit hits: List
   prove every pair in 0..32 {
     has_bit(pairs, pair)
       or has_no_anchor(@added(), text, row_start + 2 * pair, row_start + 2 * pair + 2)
-  } by {
-    prove pair == 2 * (pair / 2) or pair == 2 * (pair / 2) + 1
   }
 
   spec var done = 0
@@ -289,7 +276,6 @@ fn spread(bits: u16) -> u32 {
 fn Sieve.is_blank(self, rows: [u8]) -> Bool {
   claim if result { is_blank_for(@added(), rows) }
 
-  proof if rows.size >= gram_size { loads_gram(rows, 0) }
   is_one_byte(rows) and @anchors.count_with(rows.load_le32(0)) == 0
 }
 
@@ -306,7 +292,6 @@ simd fn is_one_byte(group: [u8]) -> Bool {
 
   var differences = [u8(0); row_size], at: Size = 0
   while at + row_size <= group.size {
-    invariant at <= group.size
     invariant if every k in 0..row_size { differences[k] == 0 } {
       every i in 0..at { group[i] == first }
     }
@@ -380,9 +365,7 @@ inline fn filter_grams(filter: Filter, bytes: [u8]) -> u32 {
   for k in 0..64 { bits[k] = bit_for[bytes[k] & 15] }
   for k in 0..16 { indexes[k] = word_for(bytes.load_le32(4 * k)) }
   for k in 0..16 { words[k] = filter[indexes[k]] }
-  prove every k in 0..16 { words[k] == filter[word_for(gram_at(bytes, 4 * k))] } by {
-    loads_gram(bytes, 4 * k)
-  }
+  prove every k in 0..16 { words[k] == filter[word_for(gram_at(bytes, 4 * k))] }
 
   prove every k in 0..16 { bits.load_le32(4 * k) == bits_for(gram_at(bytes, 4 * k)) } by {
     loads_gram(bits, 4 * k)

@@ -3,9 +3,7 @@
 // So no byte of the dump has to be read twice.
 part proofs/stretch
 
-import ./geometry {
-  Geometry, data_in, data_by_page, size_by_page, splits, starts_any_page, strip_spare,
-}
+import ./geometry { Geometry, data_by_page, data_in, size_by_page, starts_any_page, strip_spare }
 import ./markers { Marker }
 import ./search { Batch, Finder, Hit, are_all_hits, occurs, times_found }
 
@@ -116,8 +114,6 @@ fn Stretch.of_pages(geometry: Geometry, finder: Finder, pages: [u8]) -> Stretch 
           or is_at_joint(start, geometry, lookahead, pages))
       and not (is_inside(start, geometry, lookahead, pages)
         and is_at_joint(start, geometry, lookahead, pages))
-  } by {
-    inside_or_at_joint(start, geometry, lookahead, pages)
   }
 
   proof data_of_page(geometry, pages, 0, 0, lookahead)
@@ -148,17 +144,14 @@ fn copy_joints(geometry: Geometry, lookahead: Size, pages: [u8]) -> List<u8> {
   count = pages.size / page_size - 1
   var joints = List<u8>()
   joints.reserve(count * 2 * lookahead)
-  proof whole_pages(geometry, pages)
   for number in 0..count {
     invariant are_joints(joints, data_in(geometry, 0, pages), data_size, lookahead, number)
 
     page = number * page_size
     proof data_of_page(geometry, pages, number, data_size - lookahead, data_size)
     proof data_of_page(geometry, pages, number + 1, 0, lookahead)
-    spec earlier = joints
     joints.extend(pages[page + data_size - lookahead..page + data_size])
     joints.extend(pages[page + page_size..page + page_size + lookahead])
-    proof one_more_joint(earlier, joints, data_in(geometry, 0, pages), data_size, lookahead, number)
   }
 
   joints
@@ -183,13 +176,6 @@ fn keep_columns(edit hits: List<Hit>, stride: Int, first: Size, width: Size, dat
       kept += 1
       prove hits[..kept] == earlier + [hits[kept - 1]]
     }
-
-    prove every start: Int {
-      (text_offset(start, stride, first, width, data_size) == hit.data_offset)
-        == (at < width and start == page * data_size + first + at)
-    } by {
-      moves_one_to_one(start, hit.data_offset, stride, first, width, data_size)
-    }
   }
 
   hits.truncate(kept)
@@ -201,7 +187,6 @@ pub fn Stretch.append(edit self, finder: Finder, take next: Stretch) {
   require next.has_margins(finder)
 
   claim if old @has_margins(finder) { @has_margins(finder) }
-
   claim @data == old @data + next.data and @taken == old @taken and @searched >= old @searched
   claim if old @is_right(finder) and next.is_right(finder) and next.taken == 0 { @is_right(finder) }
 
@@ -226,7 +211,6 @@ pub fn Stretch.append(edit self, finder: Finder, take next: Stretch) {
   spec (own_hits, next_hits) = (@hits, next.hits)
   proof if @has_all_hits(finder) and next.has_margins(finder) {
     more_data_keeps_hits(finder, @hits, @data, next.data[next.head.size..], @taken, @searched)
-    prove @data + next.data[next.head.size..] == old @data + next.data
   }
 
   @data = proof_only(old @data + next.data)

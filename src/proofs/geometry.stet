@@ -1,20 +1,9 @@
 // Lemmas about pages and columns, and about where a piece's data bytes are.
 part of geometry
 
-pub proof fn splits(row: Int, width: Int, column: Int) {
+proof fn splits(row: Int, width: Int, column: Int) {
   require row >= 0, 0 <= column < width
   claim (row * width + column) / width == row and (row * width + column) % width == column
-}
-
-proof fn moves_along(at: Int, width: Int, step: Int) {
-  require at >= 0, width > 0, 0 <= step <= width - at % width
-  claim (at + step) % width == if at % width + step == width { 0 } else { at % width + step }
-
-  if at % width + step == width {
-    splits(at / width + 1, width, 0)
-  } else {
-    splits(at / width, width, at % width + step)
-  }
 }
 
 // Within one page, the data bytes are those before the spare area.
@@ -29,11 +18,7 @@ proof fn data_in_page(geometry: Geometry, raw_offset: Int, piece: [u8], from: In
     == data_in(geometry, raw_offset, piece[..from])
       + piece[from..min(from + max(geometry.data_size - column, 0), to)]
 
-  if from < to {
-    data_in_page(geometry, raw_offset, piece, from, to - 1)
-    moves_along(raw_offset + from, page_size, to - 1 - from)
-    prove piece[..to][..to - 1] == piece[..to - 1]
-  }
+  if from < to { data_in_page(geometry, raw_offset, piece, from, to - 1) }
 }
 
 // The size of the data in a piece that starts a page, and has this many pages and then columns.
@@ -77,13 +62,9 @@ pub proof fn data_by_page(
 
   at = page * page_size + column
   if at < piece.size {
-    data_joins(geometry, raw_offset, piece[..at + 1], piece[at + 1..])
-    prove piece[..at + 1] + piece[at + 1..] == piece
     size_by_page(geometry, raw_offset, piece[..at + 1], page, column + 1)
-    splits(raw_offset / page_size + page, page_size, column)
   } else {
     size_by_page(geometry, raw_offset, piece, piece.size / page_size, piece.size % page_size)
-    prove piece.size / page_size <= page
   }
 }
 

@@ -13,8 +13,6 @@ proof fn eight_bytes(word: u64) {
   claim every i in 0..8 {
     big_endian_bytes(Int(word), 8)[i] == u8.wrap(word >> (8 * (7 - i)))
   }
-
-  unfold big_endian_bytes(Int(word), 8) 9
 }
 
 proof fn halves(word: u64, k: Int) {
@@ -43,7 +41,6 @@ proof fn digits_in_hex(number: u64, count: Int) {
   }
 
   if count > 1 {
-    prove number >= 16 and number >> 4 == number / 16 and nibble(number, 0) == number % 16
     prove every k in 0..15 { nibble(number >> 4, k) == nibble(number, k + 1) } by bits
     digits_in_hex(number >> 4, count - 1)
   }
@@ -59,15 +56,6 @@ proof fn sort_keeps_sightings(sorted: [Sighting], unsorted: [Sighting], marker: 
   require keeps_ties(sorted, unsorted, (a, b) => a.marker < b.marker), is_in_order(unsorted)
   claim sightings_of(sorted, marker) == sightings_of(unsorted, marker)
 
-  prove every j in 0..sorted.size {
-    every i in 0..j {
-      sorted[i].marker != sorted[j].marker or sorted[i].raw_offset <= sorted[j].raw_offset
-    }
-  } by {
-    tied_items_kept_order(sorted, unsorted, i, j, (a, b) => a.marker < b.marker)
-  }
-
-  permutation_filter(sorted, unsorted, sighting => sighting.marker == marker)
   permutation_sorted(
     sightings_of(sorted, marker),
     sightings_of(unsorted, marker),
@@ -98,6 +86,4 @@ proof fn run_of_marker(sightings: [Sighting], marker: Int, start: Int, end: Int)
   require 0 <= start <= end <= sightings.size
   require every i, sighting in sightings { (sighting.marker == marker) == (start <= i < end) }
   claim sightings_of(sightings, marker) == sightings[start..end]
-
-  prove sightings == sightings[..start] + sightings[start..end] + sightings[end..]
 }

@@ -95,14 +95,6 @@ proof fn group_has_marker(text: [u8], start: Int, group: [u8], anchored: Anchore
 proof fn blank_has_no_anchor(added: Added, text: [u8], start: Int, rows: [u8]) {
   require is_copy(rows, text, start), is_blank_for(added, rows)
   claim has_no_anchor(added, text, start, start + rows.size - 3)
-
-  prove every at in start..start + rows.size - 3 {
-    every _, anchored in added {
-      not appears_at(text, anchored.bytes, at - anchored.anchor_at)
-    }
-  } by {
-    group_has_marker(text, start, rows, anchored, at - start)
-  }
 }
 
 // An anchor is accepted by the buckets, and the filter passes its gram and the one after it.
@@ -136,14 +128,6 @@ proof fn rejected_row_is_empty(
   require is_copy(group, text, start), 0 <= row, row * row_size + row_reach <= group.size
   require sieve.buckets == buckets
   claim if buckets.rejects_row(group, row) { is_empty_row(sieve.added(), text, start, row) }
-
-  if buckets.rejects_row(group, row) {
-    prove every at in start + row * row_size..start + (row + 1) * row_size {
-      not has_anchor_at(sieve.added(), text, at)
-    } by {
-      anchor_passes(sieve, text, start, group, at - start)
-    }
-  }
 }
 
 proof fn tested_row_is_marked(
@@ -172,15 +156,6 @@ proof fn tested_row_is_marked(
 proof fn unmarked_row_is_empty(added: Added, text: [u8], start: Int, row: Int) {
   claim if marks_anchors(added, text, start + row * row_size, 0) {
     is_empty_row(added, text, start, row)
-  }
-
-  first = start + row * row_size
-  if marks_anchors(added, text, first, 0) {
-    unfold marks_anchors(added, text, first, 0)
-    prove every at in first..first + row_size { not has_anchor_at(added, text, at) } by {
-      k = (at - first) / 4
-      prove not has_bit(0, k) and not has_bit(0, k + 16)
-    }
   }
 }
 

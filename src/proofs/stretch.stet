@@ -3,7 +3,7 @@ part of stretch
 
 // With a full lookahead, no byte that comes later can complete a marker in the part that's
 // searched.
-pub proof fn more_data_keeps_hits(
+proof fn more_data_keeps_hits(
   finder: Finder,
   hits: [Hit],
   data: [u8],
@@ -14,12 +14,6 @@ pub proof fn more_data_keeps_hits(
   require to == 0 or to + finder.lookahead <= data.size
   require are_all_hits(hits, finder.markers, data, from, to)
   claim are_all_hits(hits, finder.markers, data + more, from, to)
-
-  prove every start in 0..to {
-    every marker in finder.markers {
-      appears_at(data + more, marker.bytes, start) == appears_at(data, marker.bytes, start)
-    }
-  }
 }
 
 // `later` counts its offsets from `joint`, and `all` has the hits of both lists.
@@ -45,19 +39,6 @@ proof fn hits_join(
       and are_all_hits(later, markers, data[joint..], 0, count) {
     are_all_hits(all, markers, data, from, joint + count)
   }
-
-  prove every start in joint..joint + count {
-    every marker in markers {
-      appears_at(data, marker.bytes, start)
-        == appears_at(data[joint..], marker.bytes, start - joint)
-    }
-  }
-
-  prove every start: Int {
-    every marker: Size {
-      start >= joint or times_found(later, start - joint, marker) == 0
-    }
-  }
 }
 
 proof fn whole_pages(geometry: Geometry, pages: [u8]) {
@@ -71,7 +52,6 @@ proof fn whole_pages(geometry: Geometry, pages: [u8]) {
     and (pages.size - page_size) / page_size == count - 1
   claim data_in(geometry, 0, pages).size == count * geometry.data_size
 
-  splits(count - 1, page_size, 0)
   size_by_page(geometry, 0, pages, count, 0)
 }
 
@@ -119,25 +99,6 @@ spec fn are_moved(
   }
 }
 
-proof fn moves_one_to_one(
-  start: Int,
-  at: Int,
-  stride: Int,
-  first: Int,
-  width: Int,
-  data_size: Int,
-) {
-  require at >= 0, first >= 0, 0 < width <= stride, first + width <= data_size
-  claim (text_offset(start, stride, first, width, data_size) == at)
-    == (at % stride < width and start == at / stride * data_size + first + at % stride)
-
-  unfold text_offset(start, stride, first, width, data_size)
-  if at % stride < width { splits(at / stride, data_size, first + at % stride) }
-  if start >= 0 and first <= start % data_size < first + width {
-    splits(start / data_size, stride, start % data_size - first)
-  }
-}
-
 // Whether `joints` has the data on both sides of each of the first `count` joints between pages.
 spec fn are_joints(joints: [u8], data: [u8], data_size: Int, lookahead: Int, count: Int) -> Bool {
   opaque
@@ -151,32 +112,6 @@ spec fn is_joint(joints: [u8], data: [u8], at: Int, from: Int, size: Int) -> Boo
     and 0 <= from
     and from + size <= data.size
     and joints[at..at + size] == data[from..from + size]
-}
-
-proof fn one_more_joint(
-  earlier: [u8],
-  joints: [u8],
-  data: [u8],
-  data_size: Int,
-  lookahead: Int,
-  count: Int,
-) {
-  joint = (count + 1) * data_size
-
-  require count >= 0,
-    0 < lookahead <= joint,
-    joint + lookahead <= data.size,
-    are_joints(earlier, data, data_size, lookahead, count)
-  require joints == earlier + data[joint - lookahead..joint] + data[joint..joint + lookahead]
-
-  claim are_joints(joints, data, data_size, lookahead, count + 1)
-
-  unfold are_joints(earlier, data, data_size, lookahead, count)
-  prove joints == earlier + data[joint - lookahead..joint + lookahead]
-  prove is_joint(joints, data, count * 2 * lookahead, joint - lookahead, 2 * lookahead)
-  prove every page in 0..count {
-    is_joint(joints, data, page * 2 * lookahead, (page + 1) * data_size - lookahead, 2 * lookahead)
-  }
 }
 
 // Whether any marker that starts at this data offset would end in the same page.
@@ -195,31 +130,10 @@ spec fn is_at_joint(start: Int, geometry: Geometry, lookahead: Int, pages: [u8])
     and start % geometry.data_size >= geometry.data_size - lookahead
 }
 
-proof fn inside_or_at_joint(start: Int, geometry: Geometry, lookahead: Int, pages: [u8]) {
-  count = pages.size / (geometry.data_size + geometry.spare_size)
-  (inside, at_joint) =
-    (is_inside(start, geometry, lookahead, pages), is_at_joint(start, geometry, lookahead, pages))
-
-  require count > 0, 0 <= lookahead < geometry.data_size
-
-  claim (0 <= start < count * geometry.data_size - lookahead) == (inside or at_joint)
-  claim not (inside and at_joint) and (lookahead > 0 or not at_joint)
-}
-
 // `are_all_hits` also holds of a start that's too large for an Int.
 proof fn times_at(hits: [Hit], markers: [Marker], text: [u8], start: Int, marker: Size) {
   require text.size <= 1 << 56, are_all_hits(hits, markers, text, 0, text.size)
   claim times_found(hits, start, marker) == Int(occurs(markers, text, start, marker))
-}
-
-// Two texts that agree on a full lookahead from some point have the same markers there.
-proof fn same_markers(finder: Finder, marker: Size, a: [u8], a_start: Int, b: [u8], b_start: Int) {
-  require 0 <= a_start,
-    a_start + finder.lookahead < a.size,
-    0 <= b_start,
-    b_start + finder.lookahead < b.size
-  require every k in 0..finder.lookahead + 1 { a[a_start + k] == b[b_start + k] }
-  claim occurs(finder.markers, a, a_start, marker) == occurs(finder.markers, b, b_start, marker)
 }
 
 proof fn inside_pages(geometry: Geometry, finder: Finder, pages: [u8], found: [Hit], kept: [Hit]) {
@@ -240,9 +154,6 @@ proof fn inside_pages(geometry: Geometry, finder: Finder, pages: [u8], found: [H
     }
   } by {
     at = text_offset(start, page_size, 0, width, data_size)
-    unfold text_offset(start, page_size, 0, width, data_size)
-    unfold is_inside(start, geometry, finder.lookahead, pages)
-    whole_pages(geometry, pages)
     times_at(found, finder.markers, pages, at, marker)
     if is_inside(start, geometry, finder.lookahead, pages) {
       data_of_page(
@@ -252,9 +163,6 @@ proof fn inside_pages(geometry: Geometry, finder: Finder, pages: [u8], found: [H
         start % data_size,
         start % data_size + finder.lookahead + 1,
       )
-      same_markers(finder, marker, data, start, pages, at)
-    } else {
-      prove at < 0 or at >= pages.size
     }
   }
 }
@@ -285,9 +193,6 @@ proof fn across_joints(
     }
   } by {
     at = text_offset(start, 2 * lookahead, data_size - lookahead, lookahead, data_size)
-    unfold text_offset(start, 2 * lookahead, data_size - lookahead, lookahead, data_size)
-    unfold is_at_joint(start, geometry, lookahead, pages)
-    unfold are_joints(joints, data, data_size, lookahead, count)
     times_at(found, finder.markers, joints, at, marker)
     if is_at_joint(start, geometry, lookahead, pages) {
       page = start / data_size
@@ -298,9 +203,6 @@ proof fn across_joints(
         (page + 1) * data_size - lookahead,
         2 * lookahead,
       )
-      same_markers(finder, marker, data, start, joints, at)
-    } else {
-      prove at < 0 or at >= joints.size
     }
   }
 }
