@@ -1,5 +1,7 @@
 // Looks markers up by their anchors. A marker's anchor is four of its bytes in a row, chosen to be
 // rare in a dump, so that the whole marker is compared only where those four occur.
+part proofs/anchors
+
 import ./geometry { Positive }
 import ./search { Hit, times_found }
 
@@ -53,41 +55,6 @@ pub type Anchors {
   }
   claim is_linked(@slots, @entries)
 
-spec fn describes(entry: Entry, bytes: [u8], anchored: Anchored) -> Bool {
-  entry.size == anchored.bytes.size
-    and appears_at(bytes, anchored.bytes, entry.bytes_at)
-    and entry.anchor_at == anchored.anchor_at
-    and entry.gram == gram_at(anchored.bytes, anchored.anchor_at)
-}
-
-// Whether each slot has the signs of its entries, and its links lead through them all, newest
-// first.
-spec fn is_linked(slots: [Slot], entries: [Entry]) -> Bool {
-  slots.size > 0
-    and slots.size <= 1 << 56
-    and (every s, slot in slots {
-      leads_to_newest(slot.first, s, slots.size, entries, entries.size)
-    })
-    and every i, entry in entries {
-      s = slot_of(entry.gram, slots.size)
-      leads_to_newest(entry.next, s, slots.size, entries, i)
-        and (slots[s].signs & sign_of(entry.gram)) != 0
-    }
-}
-
-// Whether the link is to the last entry before `end` that has the slot `s`, or is 0 if none has.
-spec fn leads_to_newest(
-  link: Link,
-  s: Int,
-  slot_count: Positive,
-  entries: [Entry],
-  end: Int,
-) -> Bool {
-  link <= end <= entries.size
-    and (link == 0 or slot_of(entries[link - 1].gram, slot_count) == s)
-    and every i in Int(link)..end { slot_of(entries[i].gram, slot_count) != s }
-}
-
 // The gram that starts at `at`, with 0 for any byte that's outside.
 pub spec fn gram_at(bytes: [u8], at: Int) -> Gram {
   gram_of(
@@ -100,11 +67,6 @@ pub spec fn gram_at(bytes: [u8], at: Int) -> Gram {
 
 pub spec fn gram_of(a: u8, b: u8, c: u8, d: u8) -> Gram {
   u32(a) | (u32(b) << 8) | (u32(c) << 16) | (u32(d) << 24)
-}
-
-pub proof fn loads_gram(bytes: [u8], at: Int) {
-  require 0 <= at, at + gram_size <= bytes.size
-  claim bytes.load_le32(at) == gram_at(bytes, at)
 }
 
 // Whether the marker was added, and is in the text at `start` with its anchor before `end`.
@@ -138,25 +100,6 @@ pub spec fn has_anchor_at(added: Added, text: [u8], at: Int) -> Bool {
 
 pub spec fn has_no_anchor(added: Added, text: [u8], from: Int, to: Int) -> Bool {
   every at in from..to { not has_anchor_at(added, text, at) }
-}
-
-// A search may skip positions that have no anchor.
-pub proof fn can_skip(added: Added, text: [u8], hits: [Hit], from: Int, to: Int) {
-  require from <= to, has_no_anchor(added, text, from, to)
-  claim is_found_to(added, text, hits, from) == is_found_to(added, text, hits, to)
-
-  prove every start: Int {
-    every marker: Size {
-      is_anchored_before(added, text, start, marker, from)
-        == is_anchored_before(added, text, start, marker, to)
-    }
-  } by {
-    if added.get(marker) is some(anchored) {
-      prove if appears_at(text, anchored.bytes, start) {
-        has_anchor_at(added, text, start + anchored.anchor_at)
-      }
-    }
-  }
 }
 
 pub fn Anchors.new(marker_count: Size) -> Anchors {
@@ -300,17 +243,5 @@ pub inline fn Anchors.find_at(self, text: [u8], at: Size, edit hits: List<Hit>) 
     }
 
     link = entry.next
-  }
-}
-
-// Like `is_found_to`, but the hits also have the anchors at `at` whose entries are past the link.
-spec fn is_found_to_link(added: Added, text: [u8], hits: [Hit], at: Int, link: Link) -> Bool {
-  every start: Int {
-    every marker: Size {
-      is_past_link = added.get(marker) is some(anchored) and anchored.entry >= link
-      times_found(hits, start, marker) == Int(
-        is_anchored_before(added, text, start, marker, if is_past_link { at + 1 } else { at })
-      )
-    }
   }
 }
