@@ -45,15 +45,34 @@ All cores read a file, but only one at a time can read a pipe or a device, which
 Memory doesn't grow with the dump, but it does with the length of the marker list and the occurrences in one block. A marker that matches at every byte, as `ff ff` does in erased flash, slows the scan to some 25 million occurrences a second, and takes about 90 MB.
 
 ## What's proved
-These are about the answers that the code gives. An offset that's too large to hold, which takes a dump of over 2^56 bytes, would stop the tool instead.
-- A data offset never converts to a raw offset in a spare area. Converting it back gives the original, and a later data offset has a later raw offset.
-- Both conversions, and the code that cuts out the spare bytes, give the same answers as the byte-by-byte walks in src/walk.stet. Large pages are mostly searched without cutting anything out, and that's only tested.
-- The blocks that the census hands over for printing are numbered from 0 with no gaps. Each offset in a block is one of that block's own data bytes.
-- The blocks' counts add up to the total, and so do the markers' totals. The total is the number of occurrences that the search passed to the census.
+These are about the answers that the code gives, and not that it always gives one. An offset that's too large to hold, which takes a dump of over 2^56 bytes, would stop the tool instead.
+
+**Offsets**
+- A data offset never converts to a raw offset in a spare area. Converting it back gives the original, and a later data offset has a later raw offset. The dump has that very data byte at that raw offset.
+- Both conversions, and the code that cuts out the spare bytes, give the same answers as the byte-by-byte walks in src/walk.stet.
+
+**The search**
+- In a piece of the dump, and in pieces that are joined in order, it finds each occurrence in the data exactly once, with its own marker and data offset, and finds nothing else. So a marker that crosses a spare area or the edge of a piece is found, and spare bytes never help to make one. That holds whether pages are stripped or searched where they lie, and covers the vector filters and the skipping of blank flash.
+- **The proof stops at the automaton,** which takes the markers of under 4 or over 256 bytes, and those that are too alike, which can be the whole list. If a list has any, the proof supposes that the automaton finds just their occurrences, and that's only tested.
+- No two markers in a list have the same name or the same bytes.
+
+**Sharing the work**
+- A file's pieces are dealt to the cores once each, from first to last. Their results are collected once each in that order, and the core that prints isn't told to stop until it has them all.
+- A piece is searched only if it was read whole, from its own place in the file.
+
+**The census and its text**
+- The census is given just the occurrences that the search found. Each is listed once, with its own marker and its own raw offset.
+- The blocks are numbered from 0 with no gaps. A block's offsets are in order, and each is one of that block's own data bytes.
+- Each marker's total is the number of its own occurrences. The blocks' counts add up to the total, and so do the markers' totals.
+- The text that's made for a block, and for the totals, is just what src/wording.stet says. Each offset is on its own marker's line, and its hex digits read back as that offset.
 
 ## What's checked as it runs
-- The search never passes the same occurrence to the census twice. If it did, the tool would stop.
+- The census gets the occurrences in order, a searched piece has kept the bytes that it shares with the one before it, and no piece's result is handed in twice. If one of those failed, the tool would stop.
 - The tool can read only the files that its command line names, and can't change any.
 
 ## What's only tested
-That the search finds every occurrence and nothing else, that it works out the right data offset for each, that the cores' results are put back in order, that each occurrence is listed with its own name and offset, reading the marker list, and the printed text. Tests compare the search with a plain one, and the search of large pages with that of their stripped data. They compare the whole output with a slow model's on generated dumps, cut into pieces of a few bytes, and run the cores in different orders and with failing reads. Scripts run the built tool on dumps that are dense with markers, on one that shrinks as it's read, and on one of 8.9 GB.
+- The automaton. Tests compare it with a plain search.
+- The code in src/scan.stet and src/main.stet that connects the proved parts: counting a file's pieces, passing results between cores, waking a core that waits, reading a pipe and keeping its pieces in order, ending the scan, writing the text out, and the exit codes.
+- That the options and the marker list are read as they're written.
+
+Tests compare the whole output with a slow model's on generated dumps, both in pieces of a few bytes and in pages of a real size, and run the cores in different orders and with failing reads. Scripts run the built tool on dumps that are dense with markers, on one that shrinks as it's read, and on one of 8.9 GB. Speed and memory are measured by hand.

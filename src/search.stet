@@ -43,10 +43,11 @@ pub type Finder {
   pub readonly markers: ProofOnly<List<Marker>>,
 }
   claim every marker in @markers { marker.bytes.size <= @lookahead + 1 }
-  // Each marker is with either the sieve or the automaton.
+  // The sieve has the right bytes for its markers.
   claim every i, anchored in @sieve.added() {
     i < @markers.size and anchored.bytes == @markers[i].bytes
   }
+  // Each marker is with either the sieve or the automaton.
   claim every i: Size {
     Int(@sieve.added().has(i)) + Int(@automaton is some(automaton) and automaton.markers.has(i))
       == Int(i < @markers.size)
