@@ -58,7 +58,7 @@ These are about the answers that the code gives, and not that it always gives on
 
 **Sharing the work**
 - A file's pieces are dealt to the cores once each, from first to last. Their results are collected once each in that order, and the core that prints isn't told to stop until it has them all.
-- A piece is searched only if it was read whole, from its own place in the file.
+- If the file doesn't change meanwhile, each of those pieces that's searched has the file's bytes at that piece's own place.
 
 **The census and its text**
 - The census is given just the occurrences that the search found. Each is listed once, with its own marker and its own raw offset.
@@ -72,7 +72,7 @@ These are about the answers that the code gives, and not that it always gives on
 
 ## What's only tested
 - The automaton. Tests compare it with a plain search.
-- The code in src/scan.stet and src/main.stet that connects the proved parts: counting a file's pieces, passing results between cores, waking a core that waits, reading a pipe and keeping its pieces in order, ending the scan, writing the text out, and the exit codes.
+- The code in src/scan.stet and src/main.stet that connects the proved parts: counting a file's pieces, passing results between cores, waking a core that waits, reading a pipe, a device or a small file and keeping its pieces in order, ending the scan, writing the text out, and the exit codes.
 - That the options and the marker list are read as they're written.
 
 Tests compare the whole output with a slow model's on generated dumps, both in pieces of a few bytes and in pages of a real size, and run the cores in different orders and with failing reads. Scripts run the built tool on dumps that are dense with markers, on one that shrinks as it's read, and on one of 8.9 GB. Speed and memory are measured by hand.
