@@ -1,4 +1,5 @@
 import random
+import sim
 import server/scenarios { run_command }
 import ./markers
 import ./model { Layout, Letter, OneToFive, Pattern }
@@ -86,9 +87,11 @@ test "with pages as large as a real chip's, the census is the model's" (
 const repeating_dump = "abbab".repeat(12)
 const in_repeating_dump: List<List<u8>> = ["abba".bytes, "ab".bytes]
 
-fn repeating_census() -> Text {
+fn repeating_census() -> Text { census_of(repeating_dump) }
+
+fn census_of(dump: [u8]) -> Text {
   geometry = Geometry { data_size: 4, spare_size: 1, pages_per_block: 3 }
-  model.expected_census(geometry, in_repeating_dump, repeating_dump)
+  model.expected_census(geometry, in_repeating_dump, dump)
 }
 
 test "in whatever order the cores run, the census is the same" with scenarios {
@@ -104,6 +107,37 @@ test "if one of several cores can't read its piece, there are no totals" with sc
       expect result.stdout == repeating_census()
     } else {
       expect repeating_census().starts_with(result.stdout) and not result.stdout.contains("total")
+    }
+  })
+}
+
+// What another program may do to a dump. Each leaves it with a different census.
+table Change | dump: Str {
+  same_size  | "babba".repeat(12)
+  longer     | "babba".repeat(15)
+  shorter    | "babba".repeat(9)
+  appended   | "abbab".repeat(15)
+  cut        | "abbab".repeat(9)
+  emptied    | ""
+}
+
+// Pieces of 7 bytes are read by several cores, and a dump that fits in one piece is read in order.
+test "whenever the dump changes, totals come only with the old dump's census or the new one's"
+    with scenarios {
+  (change, piece_size, operation) = (each(Change.all), each(7, 100), each(1..=30))
+  with_dump(in_repeating_dump, repeating_dump, () => {
+    (result, written) = sim.pause_at_file_operation(
+      operation,
+      1m,
+      () => run_command("4 1 3 {piece_size} dump"),
+      _ => scenarios.write_file("dump", change.dump),
+    )
+
+    if operation == 30 { expect written is none }  // So no operation was left out.
+    if result.exit_code == 0 {
+      expect result.stdout == repeating_census() or result.stdout == census_of(change.dump)
+    } else {
+      expect written is not none and result.exit_code == 2 and not result.stdout.contains("total")
     }
   })
 }
