@@ -5,6 +5,7 @@
 - **Do overlapping occurrences count?** Here each one does, so `aaaa` occurs twice in `aa aa aa`, and a marker inside a longer one is counted as well as the longer one.
 - **Which byte does a marker's raw offset name?** Here it's the first.
 - **What if the dump isn't a whole number of blocks?** That suggests a wrong geometry or a read that was cut short. Here all of it is still scanned and printed, and then the tool warns and exits with 1.
+- **What if the dump's file changes during the scan?** Here the tool prints no totals and exits with 2. That's so even if the file has only grown, since that looks just like a longer dump that was copied over it. To see what a file that's still being written has so far, pipe it in.
 - **Does streaming the dump once mean one read at a time?** Here it doesn't. Each byte is read once, and a file's pieces are handed out from start to end, but each core reads its own, so neighboring pieces are read at the same time. A pipe or a device is read strictly in order.
 
 ## Rules that must always hold
@@ -21,4 +22,4 @@
 - An empty dump has no blocks, and isn't an error.
 - Two markers can't have the same name, or the same bytes, which would count one occurrence twice.
 - A marker list with no markers is refused.
-- A file is read up to the size that it had when it was opened. If it becomes shorter than that, it counts as unreadable.
+- A file has changed if its size or its modification time isn't what it was when it was opened. Renaming it or removing it isn't a change.

@@ -28,7 +28,7 @@ Every block is listed. Under it is each marker that it holds, in the order of th
 |-|-|
 | 0 | The census is complete. |
 | 1 | The census is complete, but the dump ends inside a block. Check the geometry. |
-| 2 | An option or the marker list is wrong, or a file can't be read. No totals are printed. |
+| 2 | An option or the marker list is wrong, a file can't be read, or the dump's file changed during the scan. No totals are printed. |
 | 3 | The output couldn't be written. |
 
 ## Speed

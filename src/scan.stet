@@ -27,18 +27,36 @@ pub fn piece_size_for(geometry: Geometry, finder: Finder) -> Positive {
 }
 
 // Prints the census of a file, or of standard input if there's no path, and returns the dump's
-// size. The totals are printed only if all of the dump was read.
+// size. The totals are printed only if all of the dump was read, and it wasn't seen to change.
 pub fn run(job: Job, path: Path?) -> Size fails ScanError {
   opened = open(path) catch e { fail :read_failed(e) }
-  file = take opened else return scan_stream(job, io.stdin())
+  file = take opened else {
+    (progress, size) = scan_stream(job, io.stdin())
+    progress.finish(job)
+    return size
+  }
+
   stat = file.stat() catch e { fail :read_failed(e) }
 
   // A small file gains nothing from more cores, and one in /proc or /sys gives a false size.
   if stat.kind is :file and stat.size > job.piece_size {
-    scan_file(job, file, stat.size)
+    scan_file(job, file, stat)
     stat.size
   } else {
-    scan_stream(job, file.into_reader())
+    (progress, size) = scan_stream(job, file.reader())
+    check_unchanged(file, stat)
+    progress.finish(job)
+    size
+  }
+}
+
+// A file that was written to during the scan may have been read as parts of two different dumps.
+// That goes for one that has grown too, since a longer dump may have been copied over it.
+fn check_unchanged(file: io.File, at_start: io.Stat) fails ScanError {
+  if at_start.kind is not :file { return }  // A pipe's time changes with each write.
+  now = file.stat() catch e { fail :read_failed(e) }
+  if now.size != at_start.size or now.modified != at_start.modified {
+    fail :read_failed(file.error(:changed))
   }
 }
 
@@ -50,15 +68,15 @@ locked port Turns = Schedule { next_turn, hand_in }
 
 const turns_changed = tasks.Notify.new()
 
-fn scan_file(job: Job, file: io.File, size: Size) fails ScanError {
-  piece_count = size.ceil_div(job.piece_size)
+fn scan_file(job: Job, file: io.File, stat: io.Stat) fails ScanError {
+  piece_count = stat.size.ceil_div(job.piece_size)
   core_count = min(cores.count(), piece_count)
   with Turns = Schedule.new(piece_count) {
-    cores.each(core_count, core => take_turns(job, file, size, core == 0))
+    cores.each(core_count, core => take_turns(job, file, stat, core == 0))
   }
 }
 
-fn take_turns(job: Job, file: io.File, size: Size, is_leader: Bool) fails ScanError {
+fn take_turns(job: Job, file: io.File, stat: io.Stat, is_leader: Bool) fails ScanError {
   // What's handed in for a piece comes from that piece's place in the file.
   claim before Turns.hand_in(number, outcome) {
     last search_piece(at: from) returned found
@@ -73,7 +91,7 @@ fn take_turns(job: Job, file: io.File, size: Size, is_leader: Bool) fails ScanEr
     match take turn {
       :search(number) => {
         at = number * job.piece_size
-        Turns.hand_in(number, search_piece(job, file, at, edit buffer.first_items(size - at)))
+        Turns.hand_in(number, search_piece(job, file, at, edit buffer.first_items(stat.size - at)))
         turns_changed.wake_all()
       }
       :collect(outcomes) => {
@@ -81,7 +99,11 @@ fn take_turns(job: Job, file: io.File, size: Size, is_leader: Bool) fails ScanEr
         for outcome in take outcomes { progress.add_outcome(job, outcome) }
       }
       :stop => {
-        if is_leader { progress.finish(job) }
+        if is_leader {
+          check_unchanged(file, stat)
+          progress.finish(job)
+        }
+
         return
       }
     }
@@ -103,11 +125,12 @@ fn search_piece(job: Job, file: io.File, at: Size, edit piece: [u8]) -> Outcome 
   }
 
   size = file.read_at(at, edit piece) catch e { return :unreadable(e) }
-  if size < piece.size { return :unreadable(file.error(:busy)) }  // The file has become shorter.
+  if size < piece.size { return :unreadable(file.error(:changed)) }  // It has become shorter.
   :searched(Stretch.of(job.geometry, job.finder, at, piece))
 }
 
-fn scan_stream(job: Job, take dump: io.Reader) -> Size fails ScanError {
+// Returns the census, which has yet to be finished, and the dump's size.
+fn scan_stream(job: Job, take dump: io.Reader) -> (Progress, Size) fails ScanError {
   (progress, stream) = cores.fold_stream(
     Stream { dump, piece_size: job.piece_size },
     Stream.next,
@@ -120,8 +143,7 @@ fn scan_stream(job: Job, take dump: io.Reader) -> Size fails ScanError {
     },
   )
 
-  progress.finish(job)
-  stream.raw_size
+  (progress, stream.raw_size)
 }
 
 type Stream { dump: io.Reader, piece_size: Positive, raw_size: Size = 0, has_ended: Bool = false }

@@ -38,6 +38,12 @@ diff expected out
 (head -c 5 dump; sleep 0.2; tail -c +6 dump) | census - > out
 diff expected out
 
+# A named pipe's time changes as it's written to, but that isn't a dump that has changed.
+mkfifo pipe
+(head -c 5 dump; sleep 0.2; tail -c +6 dump) > pipe &
+expect_exit 0 census pipe
+diff expected out
+
 expect_exit 2 census missing
 expect_text err 'no such file or folder'
 
