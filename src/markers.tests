@@ -5,6 +5,19 @@ test "names, hex in groups of any size, comments and blank lines" {
   ]
 }
 
+const header_and_wear: List<Marker> = [
+  Marker { name: "header", bytes: "HDR".bytes },
+  Marker { name: "ec", bytes: "WW".bytes },
+]
+
+test "a line that ends with just CR doesn't swallow the next one" {
+  expect parse("header 484452{each("", " # HDR")}\rec 5757\r") == header_and_wear
+}
+
+test "a byte order mark isn't part of the first line" {
+  expect parse("\u{feff}{each("", "# Rev. B\n")}header 484452\nec 5757\n") == header_and_wear
+}
+
 test "a mistake is reported with its line" {
   expect parse("a 01\n\nb") fails :bad_line(3, :no_bytes)
   expect parse("a # 01") fails :bad_line(1, :no_bytes)
