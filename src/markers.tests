@@ -43,3 +43,37 @@ test "whatever follows a good line is read or blamed on a later line" (text: Lis
 
   expect markers[0] == Marker { name: "a", bytes: [1] }
 }
+
+table LineEnd | text: Str {
+  lf          | "\n"
+  cr_lf       | "\r\n"
+  cr          | "\r"
+}
+
+// A line has no marker if it has no bytes. Its comment may be in any encoding.
+data Line { bytes: List<u8>, comment: List<u8>? }
+
+test "however an editor saved a list, its markers and its line numbers are the ones written" (
+  lines: List<Line>,
+  line_end: LineEnd,
+  has_byte_order_mark: Bool,
+) {
+  var text = List<u8>(), written = List<Marker>()
+  if has_byte_order_mark { text.extend("\u{feff}") }
+  for i, line in lines {
+    if not line.bytes.is_empty() and not written.any(earlier => earlier.bytes == line.bytes) {
+      written.push(Marker { name: i.hex(2), bytes: line.bytes })  // The name looks like a byte.
+      text.extend("{i.hex(2)} {codec.hex(line.bytes)}")
+    }
+
+    if line.comment is some(comment) {
+      text.push('#')
+      text.extend(comment.filter(byte => byte is not '\r' | '\n'))
+    }
+
+    text.extend(line_end.text)
+  }
+
+  if written.is_empty() { expect parse(text) fails :empty } else { expect parse(text) == written }
+  expect parse(concat([text, "last"])) fails :bad_line(lines.size + 1, :no_bytes)
+}
