@@ -21,5 +21,6 @@
 - The dump starts at the first byte of block 0.
 - An empty dump has no blocks, and isn't an error.
 - Two markers can't have the same name, or the same bytes, which would count one occurrence twice.
+- A marker list's lines may end with LF, CR LF or CR, and it may begin with UTF-8's byte order mark.
 - A marker list with no markers is refused.
 - A file has changed if its size or its modification time isn't what it was when it was opened. Renaming it or removing it isn't a change.

@@ -38,7 +38,7 @@ pub fn parse(text: [u8]) -> List<Marker> fails InvalidList {
 
   var markers = List<Marker>(), names = Set<Text>(), patterns = Set<List<u8>>()
   var line_number = 0
-  for line in text.split('\n') {
+  for line in as_plain_text(text).split('\n') {
     invariant every earlier in markers { names.has(earlier.name) and patterns.has(earlier.bytes) }
 
     line_number += 1
@@ -53,6 +53,12 @@ pub fn parse(text: [u8]) -> List<Marker> fails InvalidList {
 
   if markers.is_empty() { fail :empty }
   markers
+}
+
+// Ends each line with LF, where an editor may have used CR LF or CR, and drops a byte order mark.
+fn as_plain_text(text: [u8]) -> List<u8> {
+  unmarked = text.strip_prefix("\u{feff}") else text
+  unmarked.replace("\r\n", "\n").replace("\r", "\n")
 }
 
 // Returns none if the line is blank or only a comment.
