@@ -42,10 +42,10 @@ These times are on four cores with AVX-512, for the 9 GB dump that bench/make_lo
 
 All cores read a file, but only one at a time can read a pipe or a device, which is slower. So is a list with markers of under 4 or over 256 bytes, with many that are alike, or with many whose parts are common in the dump.
 
-Memory doesn't grow with the dump, but it does with the length of the marker list and the occurrences in one block. A marker that matches at every byte, as `ff ff` does in erased flash, slows the scan to some 25 million occurrences a second, and takes about 90 MB.
+Memory doesn't grow with the dump, but it does with the length of the marker list and the occurrences in one block. A marker that matches at every byte, as `ff ff` does in erased flash, slows the scan to some 25 million occurrences a second, and takes about 90 MB. Markers of over 256 bytes take up to 1 KB of memory for each of their bytes, and a list with more than about 4 MB of them may be refused.
 
 ## What's proved
-These are about the answers that the code gives, and not that it always gives one. An offset that's too large to hold, which takes a dump of over 2^56 bytes, would stop the tool instead.
+Each part below is proved by itself. The code that connects them is only tested, so no one proof goes from the dump to the printed census. The proofs are about the answers that the code gives, and not that it always gives one. An offset that's too large to hold, which takes a dump of over 2^56 bytes, would stop the tool instead.
 
 **Offsets**
 - A data offset never converts to a raw offset in a spare area. Converting it back gives the original, and a later data offset has a later raw offset. The dump has that very data byte at that raw offset.
@@ -53,7 +53,7 @@ These are about the answers that the code gives, and not that it always gives on
 
 **The search**
 - In a piece of the dump, and in pieces that are joined in order, it finds each occurrence in the data exactly once, with its own marker and data offset, and finds nothing else. So a marker that crosses a spare area or the edge of a piece is found, and spare bytes never help to make one. That holds whether pages are stripped or searched where they lie, and covers the vector filters and the skipping of blank flash.
-- **The proof stops at the automaton,** which takes the markers of under 4 or over 256 bytes, and those that are too alike, which can be the whole list. If a list has any, the proof supposes that the automaton finds just their occurrences, and that's only tested.
+- **The proof stops at the automaton,** which takes the markers of under 4 or over 256 bytes, and those that are too alike, which can be the whole list. If a list has any, the proof supposes that the automaton finds just their occurrences, and that's only tested. So is the choice of which markers it takes.
 - No two markers in a list have the same name or the same bytes.
 
 **Sharing the work**
@@ -68,11 +68,12 @@ These are about the answers that the code gives, and not that it always gives on
 
 ## What's checked as it runs
 - The census gets the occurrences in order, a searched piece has kept the bytes that it shares with the one before it, and no piece's result is handed in twice. If one of those failed, the tool would stop.
+- The dump's file has the same size and modification time after the scan as before it. That misses a change that keeps both, and isn't checked for a pipe, a device, or standard input that was already partly read or is open for writing too.
 - The tool can read only the files that its command line names, and can't change any.
 
 ## What's only tested
 - The automaton. Tests compare it with a plain search.
-- The code in src/scan.stet and src/main.stet that connects the proved parts: counting a file's pieces, passing results between cores, waking a core that waits, reading a pipe, a device or a small file and keeping its pieces in order, ending the scan, writing the text out, and the exit codes.
+- The code in src/scan.stet and src/main.stet that connects the proved parts: the number and sizes of a file's pieces, passing their results between cores and on to the census, waking a core that waits, reading a pipe, a device or a small file and keeping its pieces in order, noticing that a file has changed, ending the scan with its last block and its totals, writing the text out, and the exit codes.
 - That the options and the marker list are read as they're written.
 
-Tests compare the whole output with a slow model's on generated dumps, both in pieces of a few bytes and in pages of a real size, and run the cores in different orders and with failing reads. Scripts run the built tool on dumps that are dense with markers, on one that shrinks as it's read, and on one of 8.9 GB. Speed and memory are measured by hand.
+Tests compare the whole output with a slow model's on generated dumps, both in pieces of a few bytes and in pages of a real size, and run the cores in different orders, with failing reads, and with the dump changed before each read. Scripts run the built tool on dumps that are dense with markers, on ones that shrink or are overwritten as they're read, and on one of 8.9 GB. Speed and memory are measured by hand.
