@@ -1,27 +1,41 @@
 # Notes
 
 ## Open questions about the spec
-- **Can a marker run from one block into the next?** The spec only speaks of page boundaries. Here it can, and it's counted once, in the block where it starts.
-- **Do overlapping occurrences count?** Here each one does, so `aaaa` occurs twice in `aa aa aa`, and a marker inside a longer one is counted as well as the longer one.
-- **Which byte does a marker's raw offset name?** Here it's the first.
-- **What if the dump isn't a whole number of blocks?** That suggests a wrong geometry or a read that was cut short. Here all of it is still scanned and printed, and then the tool warns and exits with 1.
-- **Should the technician give the chip's size?** Here they don't, so a dump that's empty, or is cut just where a block ends, counts as complete and exits with 0. So does a pipe whose writer fails before it sends anything.
-- **May a marker's name look like a byte?** Here it may, so a line `48 44 52` whose name was forgotten is a marker called `48`, with the bytes `44 52`.
-- **What if the dump's file changes during the scan?** Here the tool prints no totals and exits with 2. That's so even if the file has only grown, since that looks just like a longer dump that was copied over it. To see what a file that's still being written has so far, pipe it in.
-- **Does streaming the dump once mean one read at a time?** Here it doesn't. Each byte is read once, and a file's pieces are handed out from start to end, but each core reads its own, so neighboring pieces are read at the same time. A pipe or a device is read strictly in order.
+None.
 
 ## Rules that must always hold
 1. An offset that I'm given never points into a spare area.
 2. A data offset that's converted to a raw offset and back is unchanged, and a later data offset has a later raw offset.
-3. Every occurrence of a marker is counted exactly once, even if spare bytes interrupt it, and spare bytes never help to make one.
+3. Every place that's within a marker's allowance is listed exactly once for that marker, and no other place is, wherever the flipped bits and the spare areas fall. Spare bytes never help to make an occurrence.
 4. Every occurrence is listed under the block where it starts, and every block is listed once, in order.
 5. The blocks' counts add up to the dump's total.
 6. The dump is read once, from start to end, is never changed, and needn't fit in memory.
+7. The bytes and the number of flipped bits that I'm shown are those of the dump's data at that occurrence, and never come from spare bytes.
+8. No occurrence is counted as two markers that have the same length and the same open places.
 
 ## Other rules
+**The dump**
 - A page may have no spare bytes.
 - The dump starts at the first byte of block 0.
-- Two markers can't have the same name, or the same bytes, which would count one occurrence twice.
-- A marker list's lines may end with LF, CR LF or CR, and it may begin with UTF-8's byte order mark.
-- A marker list with no markers is refused.
-- A file has changed if its size or its modification time isn't what it was when it was opened. Renaming it or removing it isn't a change.
+- A dump that isn't a whole number of blocks is still scanned and printed in full, and then the tool warns and exits with 1.
+- The chip's size isn't given. So a dump that's empty, or is cut just where a block ends, is complete and exits with 0. So does a pipe whose writer fails before it sends anything.
+- If the dump's file changes during the scan, even by growing, the tool prints no totals and exits with 2. It has changed if its size or its modification time isn't what it was when it was opened. Renaming it or removing it isn't a change.
+- Each byte is read once, but neighboring pieces of a file may be read at the same time. A pipe or a device is read strictly in order.
+
+**The marker list**
+- Its lines may end with LF, CR LF or CR, and it may begin with UTF-8's byte order mark.
+- A list with no markers is refused, and so is one in which two have the same name.
+- A name may look like a byte, so `48 44 52` is a marker called `48`.
+- `??` is an open byte, and may stand wherever a byte's two hex digits may. A marker needs at least one fixed byte, and a half-open byte such as `4?` is refused.
+- A line's last word before any comment may be `~1`, `~2` or `~3`, which is the marker's allowance of flipped bits. Any other `~` outside a comment is refused.
+- Two markers of one length, with the same open places or with none, are refused if their fixed bytes differ in no more bits than their allowances added together. The message has the later one's line number and the earlier one's name. If several earlier ones are that close, it names the first.
+
+**What counts**
+- A marker occurs wherever the data has room for all of it, open bytes included, and its fixed bytes differ from the data in no more bits than its allowance, over the whole marker.
+- An occurrence's offset and block are those of its first byte, even an open one. It may run into the next block.
+- Occurrences that overlap all count, so `aaaa` occurs twice in `aa aa aa`, and a marker inside a longer one is counted as well as the longer one.
+- An occurrence with any flipped bit is damaged, and is in every count like any other.
+
+**The report**
+- If the marker has open bytes, an offset is followed by `=` and the data's bytes in those places, in lowercase hex, with a comma between separate runs. A damaged occurrence then has `~` and its number of flipped bits.
+- The total of a marker with an allowance also says how many of its occurrences were damaged, even if none.
