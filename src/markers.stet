@@ -5,7 +5,48 @@
 //   wear    57454152
 import codec
 
-pub data Marker { name: Text, bytes: List<u8> } where not bytes.is_empty()
+pub type Flips = Int where 0 <= it <= 3  // A number of flipped bits.
+
+// An open byte is none, and matches anything. The allowance is how many bits may be flipped in the
+// fixed ones.
+pub data Marker { name: Text, bytes: List<u8?>, allowance: Flips = 0 }
+  where bytes.any(byte => byte is not none)
+
+pub fn Marker.exact(name: Str, bytes: [u8]) -> Marker {
+  Marker { name, bytes: bytes.map(byte => some(byte)) }
+}
+
+pub fn Marker.is_exact(self) -> Bool { @allowance == 0 and not @bytes.has(none) }
+
+// In how many bits the fixed bytes differ from those that were found in their places.
+pub spec fn flips_in(bytes: [u8?], found: [u8]) -> Int {
+  claim result >= 0
+
+  last = bytes.last() else return 0
+  at = bytes.size - 1
+  flips_in(bytes[..at], found)
+    + if last is some(fixed) and at < found.size { (fixed ^ found[at]).count_ones() } else { 0 }
+}
+
+pub spec fn Marker.occurs_at(self, text: [u8], start: Int) -> Bool {
+  0 <= start <= text.size - @bytes.size
+    and flips_in(@bytes, text[start..start + @bytes.size]) <= @allowance
+}
+
+// Returns how many bits are flipped, or none if that's more than the allowance.
+pub fn Marker.flips(self, found: [u8]) -> Flips? {
+  require found.size == @bytes.size
+  claim (result is not none) == (flips_in(@bytes, found) <= @allowance)
+  claim if result is some(count) { count == flips_in(@bytes, found) }
+
+  var count = 0
+  for at, byte in @bytes {
+    if byte is some(fixed) { count += (fixed ^ found[at]).count_ones() }
+    if count > @allowance { return none }
+  }
+
+  count
+}
 
 pub table Problem | message: Str {
   bad_name        | "a name may have only ASCII letters, digits, '_', '-' and '.'"
@@ -36,7 +77,7 @@ pub fn parse(text: [u8]) -> List<Marker> fails InvalidList {
     result.all_distinct(marker => marker.name) and not result.is_empty()
   }
 
-  var markers = List<Marker>(), names = Set<Text>(), patterns = Set<List<u8>>()
+  var markers = List<Marker>(), names = Set<Text>(), patterns = Set<List<u8?>>()
   var line_number = 0
   for line in as_plain_text(text).split('\n') {
     invariant every earlier in markers { names.has(earlier.name) and patterns.has(earlier.bytes) }
@@ -72,5 +113,5 @@ fn parse_line(line: [u8]) -> Marker? fails Problem {
   var bytes = List<u8>()
   for word in words[1..] { bytes.append(codec.from_hex(word) else fail :bad_hex) }
   if bytes.is_empty() { fail :no_bytes }
-  Marker { name, bytes }
+  Marker.exact(name, bytes)
 }

@@ -1,13 +1,11 @@
 test "names, hex in groups of any size, comments and blank lines" {
-  expect parse("# Rev. B\r\nheader  42 4c\t4B48  # BLKH\r\n\r\n  bad-block.2 00ff") == [
-    Marker { name: "header", bytes: "BLKH".bytes },
-    Marker { name: "bad-block.2", bytes: [0, 255] },
-  ]
+  expect parse("# Rev. B\r\nheader  42 4c\t4B48  # BLKH\r\n\r\n  bad-block.2 00ff")
+    == [Marker.exact("header", "BLKH".bytes), Marker.exact("bad-block.2", [0, 255])]
 }
 
 const header_and_wear: List<Marker> = [
-  Marker { name: "header", bytes: "HDR".bytes },
-  Marker { name: "ec", bytes: "WW".bytes },
+  Marker.exact("header", "HDR".bytes),
+  Marker.exact("ec", "WW".bytes),
 ]
 
 test "a line that ends with just CR doesn't swallow the next one" {
@@ -32,7 +30,7 @@ test "a list needs a marker" { expect parse(each("", "\n", "# a 01\n")) fails :e
 
 test "any bytes can be a marker" (first: u8, rest: List<u8>) {
   bytes = [first] + rest
-  expect parse("m {codec.hex(bytes)}") == [Marker { name: "m", bytes }]
+  expect parse("m {codec.hex(bytes)}") == [Marker.exact("m", bytes)]
 }
 
 test "whatever follows a good line is read or blamed on a later line" (text: List<u8>) {
@@ -41,7 +39,7 @@ test "whatever follows a good line is read or blamed on a later line" (text: Lis
     return
   }
 
-  expect markers[0] == Marker { name: "a", bytes: [1] }
+  expect markers[0] == Marker.exact("a", [1])
 }
 
 table LineEnd | text: Str {
@@ -61,8 +59,9 @@ test "however an editor saved a list, its markers and its line numbers are the o
   var text = List<u8>(), written = List<Marker>()
   if has_byte_order_mark { text.extend("\u{feff}") }
   for i, line in lines {
-    if not line.bytes.is_empty() and not written.any(earlier => earlier.bytes == line.bytes) {
-      written.push(Marker { name: i.hex(2), bytes: line.bytes })  // The name looks like a byte.
+    if not line.bytes.is_empty()
+        and not written.any(earlier => earlier.bytes == line.bytes.map(byte => some(byte))) {
+      written.push(Marker.exact(i.hex(2), line.bytes))  // The name looks like a byte.
       text.extend("{i.hex(2)} {codec.hex(line.bytes)}")
     }
 

@@ -3,8 +3,7 @@ import ./search { Batch, Hit }
 
 const typical = Geometry { data_size: 2048, spare_size: 64, pages_per_block: 64 }
 
-const listed: List<Marker> =
-  ["header", "bad", "wear"].map(name => Marker { name, bytes: name.bytes })
+const listed: List<Marker> = ["header", "bad", "wear"].map(name => Marker.exact(name, name))
 
 fn blocks(geometry: Geometry, markers: [Marker], take complete: List<Block>) -> Text {
   var out = List<u8>()

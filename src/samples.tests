@@ -1,6 +1,7 @@
 // Generates markers and dumps that are large and varied enough to take every path of the search.
 import random
 import ./geometry { Geometry }
+import ./markers { Marker }
 
 // Few values make markers overlap and share their anchors, and many make the filters rule rows out.
 pub type Alphabet = two_values | text | any_byte
@@ -29,7 +30,23 @@ pub fn patterns(
   all
 }
 
-// Returns markers, markers with one wrong byte, noise and runs of one byte, in any order.
+// Returns a marker for each pattern. Most have open bytes, an allowance or both.
+pub fn loosened(edit rng: random.Rng, originals: [List<u8>]) -> List<Marker> {
+  var all = List<Marker>()
+  for i, pattern in originals {
+    (kept, open_in_four) = (rng.below(pattern.size), rng.below(3))
+    var bytes = List<u8?>()
+    for at, byte in pattern {
+      bytes.push(if at != kept and rng.below(4) < open_in_four { none } else { byte })
+    }
+
+    all.push(Marker { name: "m{i}", bytes, allowance: max(rng.below(5) - 1, 0) })
+  }
+
+  all
+}
+
+// Returns markers, markers with up to four flipped bits, noise and runs of one byte, in any order.
 pub fn stream(
   edit rng: random.Rng,
   alphabet: Alphabet,
@@ -44,8 +61,10 @@ pub fn stream(
       0..=5 => out.extend(marker)
       6..=8 => {
         out.extend(marker)
-        at = out.size - 1 - rng.below(marker.size)
-        out[at] ^= u8(1) << rng.below(8)
+        for _ in 0..max(rng.below(6) - 1, 1) {
+          at = out.size - 1 - rng.below(marker.size)
+          out[at] ^= u8(1) << rng.below(8)
+        }
       }
       9 => out.grow_by(rng.below(size), marker[rng.below(marker.size)])
       else => out.append(bytes_from(edit rng, alphabet, noise_size))

@@ -4,8 +4,7 @@ import ./search { Finder }
 
 // Returns the outcome for a piece that has this many hits.
 fn with_hits(count: Size) -> Outcome {
-  finder =
-    Finder.compile([Marker { name: "a", bytes: "a".bytes }]) else panic("one short marker fits")
+  finder = Finder.compile([Marker.exact("a", "a".bytes)]) else panic("one short marker fits")
   geometry = Geometry { data_size: 1, spare_size: 0, pages_per_block: 1 }
   :searched(Stretch.of(geometry, finder, 0, "a".repeat(count)))
 }

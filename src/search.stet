@@ -1,9 +1,11 @@
 // Finds every occurrence of every marker in a text.
 //
-// The sieve takes nearly all markers. Those that don't suit it go to an Aho-Corasick automaton,
-// which is several times slower, but takes time in proportion to the text whatever the markers are.
+// The sieve takes nearly all exact markers. Those that don't suit it go to an Aho-Corasick
+// automaton, which is several times slower, but takes time in proportion to the text whatever the
+// markers are. A marker with open bytes or an allowance gets a probe of its own.
 import extra/multi_search
 import ./markers { Marker }
+import ./probe { Probes }
 import ./sieve { Sieve }
 
 // One occurrence. The marker is given by its position in the marker list.
@@ -17,7 +19,7 @@ pub spec fn times_found(hits: [Hit], start: Int, marker: Int) -> Int {
 
 // Whether the marker that has this position in the list is in the text at `start`.
 pub spec fn occurs(markers: [Marker], text: [u8], start: Int, marker: Int) -> Bool {
-  0 <= marker < markers.size and appears_at(text, markers[marker].bytes, start)
+  0 <= marker < markers.size and markers[marker].occurs_at(text, start)
 }
 
 // Whether the hits have each occurrence that starts in `from..to` exactly once, and nothing else.
@@ -33,23 +35,34 @@ pub spec fn are_all_hits(hits: [Hit], markers: [Marker], text: [u8], from: Int, 
 // Hits, in order. No later batch has a hit before the data offset `end`.
 pub data Batch { hits: List<Hit>, end: Size }
 
+// Whether the marker is exact, and these are its bytes.
+spec fn is_just(marker: Marker, bytes: [u8]) -> Bool {
+  marker.allowance == 0
+    and marker.bytes.size == bytes.size
+    and every at, byte in bytes { marker.bytes[at] == byte }
+}
+
 // `markers` has each needle's position in the marker list.
 type Automaton { searcher: multi_search.Searcher, markers: List<Size> }
 
 pub type Finder {
   sieve: Sieve,
   automaton: Automaton?,
+  probes: Probes,
   pub readonly lookahead: Size,  // How far a marker can reach past its first byte.
   pub readonly markers: ProofOnly<List<Marker>>,
 }
   claim every marker in @markers { marker.bytes.size <= @lookahead + 1 }
   // The sieve has the right bytes for its markers.
   claim every i, anchored in @sieve.added() {
-    i < @markers.size and anchored.bytes == @markers[i].bytes
+    i < @markers.size and is_just(@markers[i], anchored.bytes)
   }
-  // Each marker is with either the sieve or the automaton.
+  claim every i, probe in @probes { i < @markers.size and probe == @markers[i] }
+  // Each marker is with just one of the three.
   claim every i: Size {
-    Int(@sieve.added().has(i)) + Int(@automaton is some(automaton) and automaton.markers.has(i))
+    Int(@sieve.added().has(i))
+        + Int(@automaton is some(automaton) and automaton.markers.has(i))
+        + Int(@probes.has(i))
       == Int(i < @markers.size)
   }
 
@@ -85,34 +98,49 @@ pub fn Finder.compile(markers: [Marker]) -> Finder? {
   claim if result is some(finder) { finder.markers == markers }
 
   var sieve = Sieve.new(markers.size), others = List<Size>(), lookahead: Size = 0
+  var probes = Probes()
   for i, marker in markers {
     invariant every j in 0..i {
-      markers[j].bytes.size <= lookahead + 1 and sieve.added().has(j) != others.has(j)
+      markers[j].bytes.size <= lookahead + 1
+        and Int(sieve.added().has(j)) + Int(others.has(j)) + Int(probes.has(j)) == 1
     }
 
-    invariant every j, anchored in sieve.added() { j < i and anchored.bytes == markers[j].bytes }
+    invariant every j, anchored in sieve.added() { j < i and is_just(markers[j], anchored.bytes) }
+    invariant every j, probe in probes { j < i and probe == markers[j] }
     invariant every j in others { j < i }
 
-    if not sieve.add(i, marker.bytes) { others.push(i) }
+    if not marker.is_exact() {
+      probes[i] = marker
+    } else if not sieve.add(i, exact_bytes(marker)) {
+      others.push(i)
+    }
+
     lookahead = max(lookahead, marker.bytes.size - 1)
   }
 
   if sieve.is_crowded() {
     (sieve, others) = (Sieve.new(0), List.filled_by(markers.size, i => i))
+    others.retain(i => not probes.has(i))
   }
 
   if others.is_empty() {
-    return Finder { sieve, automaton: none, lookahead, markers: proof_only(markers) }
+    return Finder { sieve, automaton: none, probes, lookahead, markers: proof_only(markers) }
   }
 
-  needles = others.map(i => markers[i].bytes[..])
-  searcher = try multi_search.compile(needles, :overlapping, ignore_case: false)
+  needles = others.map(i => exact_bytes(markers[i]))
+  searcher =
+    try multi_search.compile(needles.map(needle => needle[..]), :overlapping, ignore_case: false)
   Finder {
     sieve,
     automaton: Automaton { searcher, markers: others },
+    probes,
     lookahead,
     markers: proof_only(markers),
   }
+}
+
+fn exact_bytes(marker: Marker) -> List<u8> {
+  marker.bytes.map(byte => byte else panic("an exact marker has no open bytes"))
 }
 
 // Returns a hit, at its position in the text, for each occurrence, in no particular order.
@@ -124,6 +152,7 @@ pub fn Finder.find_all(self, text: [u8]) -> List<Hit> {
   // Another core frees this, and its allocator keeps blocks of each size it sees.
   hits.reserve(128)
   @sieve.find_all(text, edit hits)
+  probe.find_all(@probes, text, edit hits)
   if @automaton is some(automaton) { automaton.add_hits(text, hits) } else { hits }
 }
 

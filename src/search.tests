@@ -2,7 +2,7 @@ import random
 import ./samples { Alphabet }
 
 fn finder_for(patterns: [Str]) -> Finder {
-  markers = patterns.map(pattern => Marker { name: pattern, bytes: pattern.bytes })
+  markers = patterns.map(pattern => Marker.exact(pattern, pattern))
   Finder.compile(markers) else panic("a few short markers fit")
 }
 
@@ -51,7 +51,7 @@ fn absent_patterns() -> List<List<u8>> {
 fn expect_plain_hits(patterns: [List<u8>], text: [u8]) {
   expected = plain_find_all(patterns, text)
   for listed in [patterns.list(), patterns.list() + absent_patterns()] {
-    finder = Finder.compile(listed.map(bytes => Marker { name: "m", bytes }))
+    finder = Finder.compile(listed.map(bytes => Marker.exact("m", bytes)))
       else panic("a few short markers fit")
     expect finder.search(text, text.size) == expected
   }
@@ -99,7 +99,7 @@ test "the padding after the last row is never part of a marker" {
 
 test "a list in which most markers would share an anchor is left to the automaton" {
   patterns = List.filled_by(32, i => List.filled_by(6, k => u8('a' + ((i >> k) & 1))))
-  finder = Finder.compile(patterns.map(bytes => Marker { name: "m", bytes }))
+  finder = Finder.compile(patterns.map(bytes => Marker.exact("m", bytes)))
   expect finder?.automaton?.markers.size == 32
   expect_plain_hits(patterns, patterns.flatten())
 }
@@ -119,7 +119,7 @@ test "the automaton adds just its own markers' occurrences, and keeps the hits i
   }
 
   text = samples.stream(edit rng, alphabet, patterns, 1500) + patterns[patterns.size - 1]
-  finder = Finder.compile(patterns.map(bytes => Marker { name: "m", bytes }))
+  finder = Finder.compile(patterns.map(bytes => Marker.exact("m", bytes)))
   automaton = finder?.automaton else panic("the sieve takes neither of the last two markers")
   own = plain_find_all(patterns, text).filter(hit => automaton.markers.has(hit.marker))
   expect automaton.add_hits(text, given).sorted() == (given + own).sorted()
@@ -127,10 +127,10 @@ test "the automaton adds just its own markers' occurrences, and keeps the hits i
 
 test "ordinary markers of 4 to 256 bytes need no automaton, so their search is all proved" {
   var rng = random.new(1)
-  markers = List.filled_by(each(1, 50, 3000), i => Marker {
-    name: "m",
-    bytes: samples.bytes_from(edit rng, :any_byte, 4 + i % 253),
-  })
+  markers = List.filled_by(
+    each(1, 50, 3000),
+    i => Marker.exact("m", samples.bytes_from(edit rng, :any_byte, 4 + i % 253)),
+  )
 
   expect Finder.compile(markers) is some(finder) and finder.automaton is none
 }

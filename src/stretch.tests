@@ -8,7 +8,7 @@ const tiny = Geometry { data_size: 3, spare_size: 2, pages_per_block: 2 }
 const dump = "abc--def--ghi--jkl--mn"
 
 fn finder_for(patterns: [Str]) -> Finder {
-  markers = patterns.map(pattern => Marker { name: pattern, bytes: pattern.bytes })
+  markers = patterns.map(pattern => Marker.exact(pattern, pattern))
   Finder.compile(markers) else panic("a few short markers fit")
 }
 
@@ -57,7 +57,7 @@ test "pages that are searched in place give what their stripped data does" (
   var rng = random.new(seed)
   (count, min_size) = (1 + rng.below(20), 1 + rng.below(6))
   patterns = samples.patterns(edit rng, alphabet, count, min_size)
-  finder = Finder.compile(patterns.map(bytes => Marker { name: "m", bytes }))
+  finder = Finder.compile(patterns.map(bytes => Marker.exact("m", bytes)))
     else panic("a few short markers fit")
   data_size = 2 * finder.lookahead + 1 + rng.below(100)
   geometry = Geometry { data_size, spare_size: rng.below(20), pages_per_block: 1 }

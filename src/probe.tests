@@ -1,0 +1,64 @@
+import random
+import ./samples { Alphabet }
+import ./search { Finder }
+
+fn hits_in(text: [u8], markers: [Marker]) -> List<Hit> {
+  finder = Finder.compile(markers) else panic("a few short markers fit")
+  finder.search(text, text.size)
+}
+
+// A ? in the pattern is an open byte.
+fn marker_for(pattern: Str, allowance: Int) -> Marker {
+  bytes: List<u8?> = pattern.bytes.map(byte => if byte == '?' { none } else { some(byte) })
+  Marker { name: "m", bytes, allowance }
+}
+
+fn starts_in(text: [u8], pattern: Str, allowance: Int) -> List<Size> {
+  hits_in(text, [marker_for(pattern, allowance)]).map(hit => hit.data_offset)
+}
+
+test "open bytes match anything, but need room" {
+  expect starts_in("SQ.7SQ89.SQ1", "?SQ??", 0) == [3]
+  expect starts_in("SQ", "?SQ??", 3) == []
+}
+
+test "the allowance counts bits, over the whole marker" {
+  // These have 0, 1, 2 (in one byte), 2 (in two) and 3 flipped bits.
+  text = "HDR1 IDR1 KDR1 IER1 IES1"
+  allowance = each(0..=3)
+  expect starts_in(text, "HDR1", allowance) == [0, 5, 10, 15, 20][..[1, 2, 4, 5][allowance]]
+}
+
+fn plain_hits(text: [u8], markers: [Marker]) -> List<Hit> {
+  var hits = List<Hit>()
+  for data_offset in 0..text.size {
+    for number, marker in markers {
+      found = text.slice(data_offset, data_offset + marker.bytes.size) else continue
+      var flips = 0
+      for at, byte in found { flips += (byte ^ (marker.bytes[at] else byte)).count_ones() }
+      if flips <= marker.allowance { hits.push(Hit { data_offset, marker: number }) }
+    }
+  }
+
+  hits
+}
+
+test "exact and inexact markers together give what a plain search does" (
+  seed: u16,
+  alphabet: Alphabet,
+) {
+  var rng = random.new(seed)
+  (count, min_size) = (1 + rng.below(8), 1 + rng.below(10))
+  patterns = samples.patterns(edit rng, alphabet, count, min_size)
+  markers = samples.loosened(edit rng, patterns)
+  size = rng.below(1 << (6 + rng.below(9)))
+  text = samples.stream(edit rng, alphabet, patterns, size)
+  expect hits_in(text, markers) == plain_hits(text, markers)
+}
+
+test "when the automaton takes over from the sieve, it leaves the inexact markers alone" {
+  patterns = List.filled_by(32, i => List.filled_by(6, k => u8('a' + ((i >> k) & 1))))
+  markers = [marker_for("ab?b", 0), marker_for("bbbbbbb", 2)]
+    + patterns.map(bytes => Marker.exact("m", bytes))
+  expect hits_in(patterns.flatten(), markers) == plain_hits(patterns.flatten(), markers)
+}
