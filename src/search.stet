@@ -6,6 +6,7 @@
 import extra/multi_search
 import ./markers { Marker }
 import ./probe { Probes }
+import ./readings { Reading, is_reading_at }
 import ./sieve { Sieve }
 
 // One occurrence. The marker is given by its position in the marker list.
@@ -32,8 +33,8 @@ pub spec fn are_all_hits(hits: [Hit], markers: [Marker], text: [u8], from: Int, 
   }
 }
 
-// Hits, in order. No later batch has a hit before the data offset `end`.
-pub data Batch { hits: List<Hit>, end: Size }
+// Hits, in order, and their readings. No later batch has a hit before the data offset `end`.
+pub data Batch { hits: List<Hit>, readings: List<Reading?> = [], end: Size }
 
 // Whether the marker is exact, and these are its bytes.
 spec fn is_just(marker: Marker, bytes: [u8]) -> Bool {
@@ -58,6 +59,7 @@ pub type Finder {
     i < @markers.size and is_just(@markers[i], anchored.bytes)
   }
   claim every i, probe in @probes { i < @markers.size and probe == @markers[i] }
+  claim every i, marker in @markers { @probes.has(i) or marker.is_exact() }
   // Each marker is with just one of the three.
   claim every i: Size {
     Int(@sieve.added().has(i))
@@ -103,6 +105,7 @@ pub fn Finder.compile(markers: [Marker]) -> Finder? {
     invariant every j in 0..i {
       markers[j].bytes.size <= lookahead + 1
         and Int(sieve.added().has(j)) + Int(others.has(j)) + Int(probes.has(j)) == 1
+        and (probes.has(j) or markers[j].is_exact())
     }
 
     invariant every j, anchored in sieve.added() { j < i and is_just(markers[j], anchored.bytes) }
@@ -173,4 +176,21 @@ pub fn Finder.search(self, text: [u8], count: Size) -> List<Hit> {
   hits.retain(hit => hit.data_offset < count)
   hits.sort()
   hits
+}
+
+pub fn Finder.is_exact(self) -> Bool { @probes.is_empty() }
+
+// Whether each hit has the reading at its own place. If all markers are exact, there's no list.
+pub spec fn Finder.are_readings(self, readings: [Reading?], hits: [Hit], text: [u8]) -> Bool {
+  readings.size == (if @is_exact() { 0 } else { hits.size }) and every i, reading in readings {
+    @markers.get(hits[i].marker) is some(marker)
+      and is_reading_at(reading, marker, text, hits[i].data_offset)
+  }
+}
+
+pub fn Finder.read(self, hits: [Hit], text: [u8]) -> List<Reading?> {
+  claim @are_readings(result, hits, text)
+
+  if @is_exact() { return [] }
+  hits.map(hit => Reading.at(try @probes.get(hit.marker), text, hit.data_offset))
 }

@@ -5,12 +5,14 @@ part proofs/stretch
 
 import ./geometry { Geometry, data_by_page, data_in, size_by_page, starts_any_page, strip_spare }
 import ./markers { Marker }
+import ./readings { Reading }
 import ./search { Batch, Finder, Hit, are_all_hits, occurs, times_found }
 
 // Data offsets here count from the stretch's start.
 pub type Stretch {
   pub readonly searched: Size = 0,  // Every marker that starts before this has been found.
   hits: List<Hit> = [],  // Those markers, in order, unless they've been taken.
+  readings: List<Reading?> = [],  // What the data has at those hits.
   head: List<u8> = [],  // If any were searched, the first bytes, for the stretch before this one.
   pending: List<u8> = [],  // The data from `searched` on.
   pub readonly data: ProofOnly<List<u8>> = proof_only([]),  // All of its data.
@@ -24,14 +26,17 @@ pub Stretch is Equal {
   fn equals(self, other: Stretch) -> Bool {
     @searched == other.searched
       and @hits == other.hits
+      and @readings == other.readings
       and @head == other.head
       and @pending == other.pending
   }
 }
 
-// Whether its hits are just the occurrences in the part that's been searched and not taken.
+// Whether its hits are just the occurrences in the part that's been searched and not taken, and
+// their readings are those of its data.
 pub spec fn Stretch.has_all_hits(self, finder: Finder) -> Bool {
   are_all_hits(@hits, finder.markers, @data, @taken, @searched)
+    and finder.are_readings(@readings, @hits, @data)
 }
 
 // Whether it's right so far, and can be joined to another.
@@ -54,7 +59,9 @@ pub fn Stretch.of(geometry: Geometry, finder: Finder, raw_offset: Size, piece: [
 
   page_size = geometry.page_size()
   is_whole_pages = raw_offset % page_size == 0 and piece.size % page_size == 0 and piece.size > 0
-  if is_whole_pages and has_large_pages(geometry, finder) {
+
+  // Readings are only ever taken from stripped data.
+  if is_whole_pages and finder.is_exact() and has_large_pages(geometry, finder) {
     proof starts_any_page(geometry, raw_offset, piece)
     return Stretch.of_pages(geometry, finder, piece)
   }
@@ -69,7 +76,10 @@ pub fn Stretch.of(geometry: Geometry, finder: Finder, raw_offset: Size, piece: [
 }
 
 // Returns roughly how many bytes its lists take.
-pub fn Stretch.memory_size(self) -> Size { 16 * @hits.size + @head.size + @pending.size }
+pub fn Stretch.memory_size(self) -> Size {
+  in_readings = @readings.sum(reading => 32 + (reading?.open_bytes.size else 0))
+  16 * @hits.size + in_readings + @head.size + @pending.size
+}
 
 // Returns whether searching the spare bytes and the pages' joints is less work than moving the
 // data.
@@ -80,7 +90,7 @@ fn has_large_pages(geometry: Geometry, finder: Finder) -> Bool {
 // Searches whole pages where they lie, spare bytes and all, and keeps the hits that start too early
 // in a page to reach its spare area. The others are found in a copy of the bytes around each joint.
 fn Stretch.of_pages(geometry: Geometry, finder: Finder, pages: [u8]) -> Stretch {
-  require geometry.data_size > finder.lookahead
+  require finder.is_exact(), geometry.data_size > finder.lookahead
   require pages.size > 0, pages.size % geometry.page_size() == 0
   claim result.head.size == finder.lookahead and result.pending.size == finder.lookahead
   claim result.data == data_in(geometry, 0, pages) and result.taken == 0
@@ -216,6 +226,7 @@ pub fn Stretch.append(edit self, finder: Finder, take next: Stretch) {
   @data = proof_only(old @data + next.data)
   shift(edit next.hits, @searched)
   @hits.append(take next.hits)
+  @readings.append(take next.readings)
   proof hits_join(
     finder.markers,
     @data,
@@ -253,9 +264,10 @@ pub fn Stretch.take_batch(edit self) -> Batch {
   claim result.end == @searched and @taken == @searched
   claim @searched == old @searched and @data == old @data
   claim result.hits == old @hits and @hits.is_empty()
+  claim result.readings == old @readings and @readings.is_empty()
 
   @taken = proof_only(@searched)
-  Batch { hits: replace(edit @hits, []), end: @searched }
+  Batch { hits: replace(edit @hits, []), readings: replace(edit @readings, []), end: @searched }
 }
 
 // The last bytes have to wait, since a marker that starts there may end in the next piece. They're
@@ -280,6 +292,7 @@ fn Stretch.search(edit self, finder: Finder, count: Size, is_at_end: Bool = fals
 
   if @searched == 0 { @head = @pending.first_items(finder.lookahead) }
   var found = finder.search(@pending, count)
+  @readings.append(finder.read(found, @pending))
   spec unshifted = found
   shift(edit found, @searched)
   @hits.append(found)

@@ -82,3 +82,22 @@ test "markers of one byte leave no joints to search" {
     hits: [Hit { data_offset: 2, marker: 0 }, Hit { data_offset: 3, marker: 0 }],
   }
 }
+
+test "a reading has the data's bytes and flips, however two stretches are cut" {
+  // One bit tells b from c, f from g, and h from i.
+  inexact = Marker { name: "m", bytes: ['b', none, none, none, 'g', none, 'i'], allowance: 2 }
+  finder = Finder.compile([inexact, Marker.exact("n", "cd")]) else panic("two short markers fit")
+  cut = each(0..=dump.size)
+  var stretch = stretch_of(finder, 0, cut)
+  stretch.append(finder, stretch_of(finder, cut, dump.size))
+  stretch.finish(finder)
+  expect stretch.take_batch() == Batch {
+    hits: [(1, 0), (2, 0), (2, 1)].map(((data_offset, marker)) => Hit { data_offset, marker }),
+    readings: [
+      Reading { flips: 2, open_bytes: "cdeg".bytes },
+      Reading { flips: 1, open_bytes: "defh".bytes },
+      none,
+    ],
+    end: 14,
+  }
+}
