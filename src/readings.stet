@@ -1,6 +1,9 @@
 // A reading is what the data has where an inexact marker occurs. Readings are kept beside the hits
 // and not in them, since larger hits would slow down a list of exact markers.
+import ./census { Sighting }
+import ./geometry { Geometry, block_start, to_raw }
 import ./markers { Flips, Marker, flips_in }
+import ./search { Batch }
 
 pub data Reading { flips: Flips, open_bytes: List<u8> }
 
@@ -32,4 +35,35 @@ pub fn Reading.at(marker: Marker, text: [u8], start: Size) -> Reading {
   }
 
   Reading { flips: marker.flips(found) else panic("the marker occurs here"), open_bytes }
+}
+
+pub type BySighting = Map<Sighting, Reading>
+
+// Keeps the readings until their blocks have been printed, and counts the damaged ones.
+pub type Readings {
+  pub readonly by_sighting: BySighting = Map(),
+  pub readonly damaged: List<Size>,    // For each marker.
+  pub readonly first_block: Size = 0,  // The readings before this block have been forgotten.
+}
+
+pub fn Readings.new(marker_count: Size) -> Readings {
+  Readings { damaged: List.filled(marker_count, 0) }
+}
+
+pub fn Readings.add(edit self, geometry: Geometry, take batch: Batch) {
+  for i, found in take batch.readings {
+    reading = take found else continue
+    hit = batch.hits[i]
+    @damaged[hit.marker] += Int(reading.flips > 0)
+    sighting = Sighting { marker: hit.marker, raw_offset: to_raw(geometry, hit.data_offset) }
+    @by_sighting[sighting] = reading
+  }
+}
+
+pub fn Readings.forget_before(edit self, geometry: Geometry, block: Size) {
+  // A block may take any number of batches, so this mustn't go through its readings for each.
+  if block <= @first_block { return }
+  start = block_start(geometry, block)
+  @by_sighting.retain((sighting, _) => sighting.raw_offset >= start)
+  @first_block = block
 }

@@ -4,9 +4,10 @@ part proofs/report
 import ./census { Block, Sighting, Totals, is_in_order }
 import ./geometry { Geometry, block_start }
 import ./markers { Marker }
+import ./readings { BySighting, Reading }
 import ./wording {
-  block_text, counted, hex_digit, in_hex, marker_line, marker_lines, offset_text, offsets_text,
-  sightings_of, summary_text, total_lines,
+  block_text, counted, damaged_text, open_text, reading_text, hex_digit, in_hex, marker_line,
+  marker_lines, offset_text, offsets_text, sightings_of, summary_text, total_lines,
 }
 
 // Adds a heading for each block, and under it a line for each marker that it holds, in the order of
@@ -15,14 +16,16 @@ pub fn add_blocks(
   edit out: List<u8>,
   geometry: Geometry,
   markers: [Marker],
+  readings: BySighting,
   take complete: List<Block>,
 ) {
   proved require every block in complete { is_in_order(block.sightings) }
-  claim out == old out + complete.flat_map(block => block_text(geometry, markers, block))
+  claim out == old out + complete.flat_map(block => block_text(geometry, markers, readings, block))
 
   for i, edit block in complete {
     invariant out
-      == old out + (old complete)[..i].flat_map(done => block_text(geometry, markers, done))
+      == old out
+        + (old complete)[..i].flat_map(done => block_text(geometry, markers, readings, done))
 
     spec (earlier, unsorted) = (out, block)
     out.extend("block ")
@@ -35,21 +38,26 @@ pub fn add_blocks(
 
     // The sort is stable, so each marker's offsets stay in order.
     block.sightings.sort_by_int(sighting => sighting.marker)
-    proof same_lines(markers, block.sightings, unsorted.sightings, markers.size)
-    add_sightings(edit out, markers, block.sightings)
-    prove out == earlier + block_text(geometry, markers, unsorted)
+    proof same_lines(markers, readings, block.sightings, unsorted.sightings, markers.size)
+    add_sightings(edit out, markers, readings, block.sightings)
+    prove out == earlier + block_text(geometry, markers, readings, unsorted)
   }
 }
 
-fn add_sightings(edit out: List<u8>, markers: [Marker], sightings: [Sighting]) {
+fn add_sightings(
+  edit out: List<u8>,
+  markers: [Marker],
+  readings: BySighting,
+  sightings: [Sighting],
+) {
   proved require sightings.sorted((a, b) => a.marker < b.marker)
-  claim out == old out + marker_lines(markers, sightings, markers.size)
+  claim out == old out + marker_lines(markers, readings, sightings, markers.size)
 
   var start: Size = 0
   spec var next = 0  // The first marker that hasn't had its turn.
   while start < sightings.size {
     invariant every i, sighting in sightings { (i < start) == (sighting.marker < next) }
-    invariant out == old out + marker_lines(markers, sightings, next)
+    invariant out == old out + marker_lines(markers, readings, sightings, next)
 
     marker = sightings[start].marker
     var end = start + 1
@@ -60,26 +68,51 @@ fn add_sightings(edit out: List<u8>, markers: [Marker], sightings: [Sighting]) {
     out.push(' ')
     out.extend_number(end - start, 10)
     out.push(':')
-    add_offsets(edit out, sightings[start..end])
+    add_offsets(edit out, markers[marker], readings, sightings[start..end])
     out.push('\n')
-    proof no_lines(markers, sightings, next, marker)
+    proof no_lines(markers, readings, sightings, next, marker)
     proof run_of_marker(sightings, marker, start, end)
     spec next = marker + 1
     start = end
   }
 
-  proof no_lines(markers, sightings, next, markers.size)
+  proof no_lines(markers, readings, sightings, next, markers.size)
 }
 
-inline fn add_offsets(edit out: List<u8>, sightings: [Sighting]) {
-  claim out == old out + offsets_text(sightings)
+inline fn add_offsets(edit out: List<u8>, marker: Marker, readings: BySighting, own: [Sighting]) {
+  claim out == old out + offsets_text(marker, readings, own)
 
-  for sighting in sightings { add_offset(edit out, sighting.raw_offset) }
+  for sighting in own {
+    add_offset(edit out, sighting.raw_offset)
+    if readings.get(sighting) is some(reading) { add_reading(edit out, marker, reading) }
+  }
+}
+
+fn add_reading(edit out: List<u8>, marker: Marker, reading: Reading) {
+  claim out == old out + reading_text(marker, reading)
+
+  var count: Size = 0
+  for at, byte in marker.bytes {
+    invariant count == marker.bytes[..at].count(earlier => earlier is none)
+    invariant out == old out + open_text(marker.bytes[..at], reading.open_bytes)
+
+    if byte is not none { continue }
+    if count == 0 { out.push('=') } else if marker.bytes[at - 1] is not none { out.push(',') }
+    value = reading.open_bytes[count]
+    out.push("0123456789abcdef"[value / 16])
+    out.push("0123456789abcdef"[value % 16])
+    count += 1
+  }
+
+  if reading.flips > 0 {
+    out.push('~')
+    out.extend_number(reading.flips, 10)
+  }
 }
 
 // Adds the dump's total, and then each marker's, even if that's 0.
-pub fn add_summary(edit out: List<u8>, markers: [Marker], totals: Totals) {
-  claim out == old out + summary_text(markers, totals)
+pub fn add_summary(edit out: List<u8>, markers: [Marker], totals: Totals, damaged: [Size]) {
+  claim out == old out + summary_text(markers, totals, damaged)
 
   out.extend("total: ")
   add_counted(edit out, totals.hits, "marker")
@@ -89,9 +122,11 @@ pub fn add_summary(edit out: List<u8>, markers: [Marker], totals: Totals) {
   spec heading = out
   for i, marker in markers {
     invariant i <= totals.by_marker.size
-      and out == heading + total_lines(markers, totals.by_marker, i)
+      and out == heading + total_lines(markers, totals.by_marker, damaged, i)
 
-    out.extend("  {marker.name} {totals.by_marker[i]}\n")
+    out.extend("  {marker.name} {totals.by_marker[i]}")
+    if marker.allowance > 0 { out.extend(" ({damaged[i]} damaged)") }
+    out.push('\n')
   }
 }
 

@@ -1,4 +1,5 @@
 import ./census { Census }
+import ./readings { Readings }
 import ./search { Batch, Hit }
 
 const typical = Geometry { data_size: 2048, spare_size: 64, pages_per_block: 64 }
@@ -7,13 +8,13 @@ const listed: List<Marker> = ["header", "bad", "wear"].map(name => Marker.exact(
 
 fn blocks(geometry: Geometry, markers: [Marker], take complete: List<Block>) -> Text {
   var out = List<u8>()
-  add_blocks(edit out, geometry, markers, complete)
+  add_blocks(edit out, geometry, markers, Map(), complete)
   out.utf8_lossy()
 }
 
 fn summary(markers: [Marker], totals: Totals) -> Text {
   var out = List<u8>()
-  add_summary(edit out, markers, totals)
+  add_summary(edit out, markers, totals, List.filled(markers.size, 0))
   out.utf8_lossy()
 }
 
@@ -54,4 +55,47 @@ test "large counts have no commas, so that a script can read them" {
   complete = census.add(Batch { hits, end: 1000 * 131_072 })
   expect blocks(typical, listed, complete).starts_with("block 0 at 0x0: 1000 markers\n  bad 1000: ")
   expect summary(listed, census.finish().1).starts_with("total: 1000 markers in 1000 blocks\n")
+}
+
+test "an offset has its own open bytes and flips, and a marker with an allowance its damaged total" {
+  markers = [
+    Marker { name: "seq", bytes: [none, 'S', none, none], allowance: 2 },
+    Marker.exact("bad", "B"),
+    Marker { name: "header", bytes: ['H'], allowance: 1 },
+    Marker { name: "wear", bytes: ['W', none] },
+  ]
+
+  batch = Batch {
+    hits: [(1, 2), (2, 0), (2, 1), (2, 3), (2048, 0)].map(((data_offset, marker)) => Hit {
+      data_offset,
+      marker,
+    }),
+    readings: [
+      Reading { flips: 0, open_bytes: [] },
+      Reading { flips: 2, open_bytes: [0, 0xe8, 3] },
+      none,
+      Reading { flips: 0, open_bytes: [0xff] },
+      Reading { flips: 0, open_bytes: [1, 2, 3] },
+    ],
+    end: 131_072,
+  }
+
+  var census = Census.new(typical, markers.size), readings = Readings.new(markers.size)
+  var out = List<u8>()
+  readings.add(typical, batch)
+  add_blocks(edit out, typical, markers, readings.by_sighting, census.add(batch))
+  add_summary(edit out, markers, census.finish().1, readings.damaged)
+  expect out.utf8_lossy() == """
+    block 0 at 0x0: 5 markers
+      seq 2: 0x2=00,e803~2 0x840=01,0203
+      bad 1: 0x2
+      header 1: 0x1
+      wear 1: 0x2=ff
+    total: 5 markers in 1 block
+      seq 2 (1 damaged)
+      bad 1
+      header 1 (0 damaged)
+      wear 1
+
+    """
 }

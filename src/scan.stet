@@ -4,8 +4,9 @@ import cores
 import io
 import tasks
 import ./census { Census }
-import ./geometry { Geometry, Positive, data_in }
+import ./geometry { Geometry, Positive, block_of, data_in }
 import ./markers { Marker }
+import ./readings { Readings }
 import ./report
 import ./schedule { Outcome, Schedule }
 import ./search { Finder, are_all_hits }
@@ -171,7 +172,7 @@ fn Stream.next(edit self) -> (Size, List<u8>)? fails ScanError {
 }
 
 // The dump from its start, as far as its stretches have been joined.
-type Progress { so_far: Stretch, census: Census, unwritten: List<u8> = [] }
+type Progress { so_far: Stretch, census: Census, readings: Readings, unwritten: List<u8> = [] }
 
 // Whether the census has been given just the occurrences that start in the data that's been
 // searched.
@@ -188,7 +189,11 @@ fn Progress.new(job: Job) -> Progress {
   claim result.so_far.data.is_empty() and result.census.geometry == job.geometry
   claim if job.finder.automaton_is_right() { result.is_right(job) }
 
-  Progress { so_far: Stretch.new(), census: Census.new(job.geometry, job.markers.size) }
+  Progress {
+    so_far: Stretch.new(),
+    census: Census.new(job.geometry, job.markers.size),
+    readings: Readings.new(job.markers.size),
+  }
 }
 
 fn Progress.add_outcome(edit self, job: Job, take outcome: Outcome) fails ScanError {
@@ -216,11 +221,14 @@ fn Progress.count_hits(edit self, job: Job) {
   // The text for each block is added once, as the census hands it over.
   claim @unwritten
     == old @unwritten + @census.returned[old @census.returned.size..].flat_map(
-      block => block_text(job.geometry, job.markers, block)
+      block => block_text(job.geometry, job.markers, @readings.by_sighting, block)
     )
 
-  complete = @census.add(@so_far.take_batch())
-  report.add_blocks(edit @unwritten, job.geometry, job.markers, complete)
+  @readings.forget_before(job.geometry, block_of(job.geometry, @census.searched))
+  batch = @so_far.take_batch()
+  complete = @census.add(batch)
+  @readings.add(job.geometry, batch)
+  report.add_blocks(edit @unwritten, job.geometry, job.markers, @readings.by_sighting, complete)
 }
 
 fn Progress.flush(edit self) fails ScanError {
@@ -243,8 +251,8 @@ fn Progress.count_the_rest(edit self, job: Job) {
 fn Progress.finish(take self, job: Job) fails ScanError {
   @count_the_rest(job)
   (last_blocks, totals) = @census.finish()
-  report.add_blocks(edit @unwritten, job.geometry, job.markers, last_blocks)
-  report.add_summary(edit @unwritten, job.markers, totals)
+  report.add_blocks(edit @unwritten, job.geometry, job.markers, @readings.by_sighting, last_blocks)
+  report.add_summary(edit @unwritten, job.markers, totals, @readings.damaged)
   print(@unwritten)
 }
 

@@ -2,8 +2,14 @@
 import ./census { Block, Sighting, Totals }
 import ./geometry { Geometry }
 import ./markers { Marker }
+import ./readings { BySighting, Reading }
 
-pub spec fn block_text(geometry: Geometry, markers: [Marker], block: Block) -> [u8] {
+pub spec fn block_text(
+  geometry: Geometry,
+  markers: [Marker],
+  readings: BySighting,
+  block: Block,
+) -> [u8] {
   start = block.number * geometry.pages_per_block * (geometry.data_size + geometry.spare_size)
   "block "
     + signed_decimal(block.number)
@@ -12,47 +18,83 @@ pub spec fn block_text(geometry: Geometry, markers: [Marker], block: Block) -> [
     + ": "
     + counted(block.sightings.size, "marker")
     + "\n"
-    + marker_lines(markers, block.sightings, markers.size)
+    + marker_lines(markers, readings, block.sightings, markers.size)
 }
 
 // The lines for the first `count` markers in the list.
-pub spec fn marker_lines(markers: [Marker], sightings: [Sighting], count: Int) -> [u8] {
+pub spec fn marker_lines(
+  markers: [Marker],
+  readings: BySighting,
+  sightings: [Sighting],
+  count: Int,
+) -> [u8] {
   listed = markers.get(count - 1) else return []
-  marker_lines(markers, sightings, count - 1)
-    + marker_line(listed.name, sightings_of(sightings, count - 1))
+  marker_lines(markers, readings, sightings, count - 1)
+    + marker_line(listed, readings, sightings_of(sightings, count - 1))
 }
 
 pub spec fn sightings_of(sightings: [Sighting], marker: Int) -> [Sighting] {
   sightings.filter(sighting => sighting.marker == marker)
 }
 
-pub spec fn marker_line(name: [u8], own: [Sighting]) -> [u8] {
+pub spec fn marker_line(marker: Marker, readings: BySighting, own: [Sighting]) -> [u8] {
   if own.is_empty() { return [] }
-  "  " + name + " " + signed_decimal(own.size) + ":" + offsets_text(own) + "\n"
+  "  "
+    + marker.name
+    + " "
+    + signed_decimal(own.size)
+    + ":"
+    + offsets_text(marker, readings, own)
+    + "\n"
 }
 
-pub spec fn offsets_text(sightings: [Sighting]) -> [u8] {
-  sightings.flat_map(sighting => offset_text(sighting.raw_offset))
+pub spec fn offsets_text(marker: Marker, readings: BySighting, own: [Sighting]) -> [u8] {
+  own.flat_map(
+    sighting => offset_text(sighting.raw_offset) + reading_text(marker, readings.get(sighting))
+  )
 }
 
-pub spec fn summary_text(markers: [Marker], totals: Totals) -> [u8] {
+pub spec fn reading_text(marker: Marker, reading: Reading?) -> [u8] {
+  own = reading else return []
+  open_text(marker.bytes, own.open_bytes)
+    + if own.flips > 0 { "~" + signed_decimal(own.flips) } else { [] }
+}
+
+// The first run of open bytes has "=" before it, and each later one has ",".
+pub spec fn open_text(bytes: [u8?], open_bytes: [u8]) -> [u8] {
+  last = bytes.last() else return []
+  earlier = bytes[..bytes.size - 1]
+  if last is not none { return open_text(earlier, open_bytes) }
+  count = earlier.count(byte => byte is none)
+  value = open_bytes.get(count) else 0
+  open_text(earlier, open_bytes)
+    + (if count == 0 { "=" } else if earlier.last() is some(none) { "" } else { "," })
+    + [hex_digit(value / 16), hex_digit(value % 16)]
+}
+
+pub spec fn summary_text(markers: [Marker], totals: Totals, damaged: [Size]) -> [u8] {
   "total: "
     + counted(totals.hits, "marker")
     + " in "
     + counted(totals.blocks, "block")
     + "\n"
-    + total_lines(markers, totals.by_marker, markers.size)
+    + total_lines(markers, totals.by_marker, damaged, markers.size)
 }
 
 // The lines for the first `count` markers in the list.
-pub spec fn total_lines(markers: [Marker], totals: [Size], count: Int) -> [u8] {
+pub spec fn total_lines(markers: [Marker], totals: [Size], damaged: [Size], count: Int) -> [u8] {
   if not (0 < count <= min(markers.size, totals.size)) { return [] }
-  total_lines(markers, totals, count - 1)
+  total_lines(markers, totals, damaged, count - 1)
     + "  "
     + markers[count - 1].name
     + " "
     + signed_decimal(totals[count - 1])
+    + damaged_text(markers[count - 1], damaged.get(count - 1) else 0)
     + "\n"
+}
+
+pub spec fn damaged_text(marker: Marker, count: Int) -> [u8] {
+  if marker.allowance > 0 { " (" + signed_decimal(count) + " damaged)" } else { [] }
 }
 
 pub spec fn counted(count: Int, noun: [u8]) -> [u8] {

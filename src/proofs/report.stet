@@ -63,23 +63,37 @@ proof fn sort_keeps_sightings(sorted: [Sighting], unsorted: [Sighting], marker: 
   )
 }
 
-proof fn same_lines(markers: [Marker], sorted: [Sighting], unsorted: [Sighting], count: Int) {
+proof fn same_lines(
+  markers: [Marker],
+  readings: BySighting,
+  sorted: [Sighting],
+  unsorted: [Sighting],
+  count: Int,
+) {
   require keeps_ties(sorted, unsorted, (a, b) => a.marker < b.marker), is_in_order(unsorted)
-  claim marker_lines(markers, sorted, count) == marker_lines(markers, unsorted, count)
+  claim marker_lines(markers, readings, sorted, count)
+    == marker_lines(markers, readings, unsorted, count)
 
   if count > 0 {
-    same_lines(markers, sorted, unsorted, count - 1)
+    same_lines(markers, readings, sorted, unsorted, count - 1)
     sort_keeps_sightings(sorted, unsorted, count - 1)
   }
 }
 
-proof fn no_lines(markers: [Marker], sightings: [Sighting], from: Int, to: Int) {
+proof fn no_lines(
+  markers: [Marker],
+  readings: BySighting,
+  sightings: [Sighting],
+  from: Int,
+  to: Int,
+) {
   require 0 <= from <= to <= markers.size,
     every sighting in sightings { not (from <= sighting.marker < to) }
   decreases to - from
-  claim marker_lines(markers, sightings, to) == marker_lines(markers, sightings, from)
+  claim marker_lines(markers, readings, sightings, to)
+    == marker_lines(markers, readings, sightings, from)
 
-  if from < to { no_lines(markers, sightings, from, to - 1) }
+  if from < to { no_lines(markers, readings, sightings, from, to - 1) }
 }
 
 proof fn run_of_marker(sightings: [Sighting], marker: Int, start: Int, end: Int) {
