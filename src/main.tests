@@ -113,3 +113,119 @@ test "if a read or a write fails, the census is whole or has no totals" with sce
     }
   })
 }
+
+fn census_of(geometry: Str, list: Str, input: Str) -> CommandResult {
+  var result = CommandResult {}
+  with_tool(() => {
+    scenarios.write_file("list", list)
+    scenarios.write_file("input", input)
+    result = run_command("{geometry} -m list input")
+    expect run_command("{geometry} -m list -", input: input) == result
+  })
+
+  result
+}
+
+test "a counter is read across a spare area" with scenarios {
+  list = "wear 5757 ????\nheader 48 44 52\n"
+  result = census_of("-d 4 -s 2 -p 2", list, ".WW1xx2HDRxxWWJKxx...\nxx")
+  expect result.exit_code == 0 and result.stdout == """
+    block 0 at 0x0: 2 markers
+      wear 1: 0x1=3132
+      header 1: 0x7
+    block 1 at 0xc: 1 marker
+      wear 1: 0xc=4a4b
+    total: 3 markers in 2 blocks
+      wear 2
+      header 1
+
+    """
+}
+
+test "damaged occurrences are listed and counted" with scenarios {
+  list = "header 48 44 52 31 ~1  # HDR1\n"
+  result = census_of("-d 6 -s 2 -p 2", list, "HDR1IDxxR1....xxIER1HDxxR0....xx")
+  expect result.exit_code == 0 and result.stdout == """
+    block 0 at 0x0: 2 markers
+      header 2: 0x0 0x4~1
+    block 1 at 0x10: 1 marker
+      header 1: 0x14~1
+    total: 3 markers in 2 blocks
+      header 3 (2 damaged)
+
+    """
+}
+
+test "open bytes come before flips, and a total may have none damaged" with scenarios {
+  list = "header 48445231 ~2\nwear 57454152???? ~1\nbad 42414442 ~3\n"
+  result = census_of("-d 6 -s 2 -p 2", list, "KDR1IDxxS1IES1xxVEAR\n\txxWEAR07xx")
+  expect result.exit_code == 0 and result.stdout == """
+    block 0 at 0x0: 2 markers
+      header 2: 0x0~2 0x4~2
+    block 1 at 0x10: 2 markers
+      wear 2: 0x10=0a09~1 0x18=3037
+    total: 4 markers in 2 blocks
+      header 2 (2 damaged)
+      wear 2 (1 damaged)
+      bad 0 (0 damaged)
+
+    """
+}
+
+test "open bytes need room in the data, at both ends" with scenarios {
+  list = "seq ?? 53 51 ?? ??\n"
+  result = census_of("-d 4 -s 2 -p 2", list, "SQ..xx...7xxSQ89xx.SQ1xx")
+  expect result.exit_code == 0 and result.stdout == """
+    block 0 at 0x0: 1 marker
+      seq 1: 0x9=37,3839
+    block 1 at 0xc: 0 markers
+    total: 1 marker in 2 blocks
+      seq 1
+
+    """
+}
+
+test "markers of different shapes are both counted at one place" with scenarios {
+  list = "any 41 ??\npair 41 41\n"
+  result = census_of("-d 3 -s 1 -p 2", list, "AAAxB.AxC")
+  expect result.exit_code == 1 and result.stdout == """
+    block 0 at 0x0: 6 markers
+      any 4: 0x0=41 0x1=41 0x2=42 0x6=43
+      pair 2: 0x0 0x1
+    block 1 at 0x8: 0 markers
+    total: 6 markers in 2 blocks
+      any 4
+      pair 2
+
+    """
+}
+
+test "markers that are just far enough apart are told apart" with scenarios {
+  list = "good 54414730 ?? ~1\nworn 54414737 ?? ~1\n"
+  result = census_of("-d 4 -s 2 -p 2", list, "TAG1xxaTAGxx3bTAxxG7c.xx")
+  expect result.exit_code == 0 and result.stdout == """
+    block 0 at 0x0: 2 markers
+      good 1: 0x0=61~1
+      worn 1: 0x7=62~1
+    block 1 at 0xc: 1 marker
+      worn 1: 0xe=63
+    total: 3 markers in 2 blocks
+      good 1 (1 damaged)
+      worn 2 (1 damaged)
+
+    """
+}
+
+test "a list is refused if two markers are too close, or one has no fixed byte" with scenarios {
+  (list, message) = each(
+    (
+      "good 54414730 ?? ~1\nworn 54414733 ?? ~1\n",
+      "one occurrence could count as both this marker and an earlier one: good",
+    ),
+    ("good 5441\nworn 5441\n", "an earlier marker has the same bytes: good"),
+    ("header 48445231 ~1\nblank ?? ?? ~1\n", "a marker needs at least one byte that isn't ??"),
+  )
+
+  expect census_of("-d 4 -s 2 -p 2", list, "TAG1xxa...xx")
+    == CommandResult { exit_code: 2, stderr: "census: list: line 2: {message}\n" }
+}

@@ -23,7 +23,45 @@ test "a mistake is reported with its line" {
   expect parse("{each("a:", "é", "a=01")} 01") fails :bad_line(1, :bad_name)
   expect parse([255, ' ', '0', '1']) fails :bad_line(1, :bad_name)
   expect parse("a 01\na 02") fails :bad_line(2, :repeated_name)
-  expect parse("a 01 ff\nb 01FF") fails :bad_line(2, :repeated_bytes)
+  expect parse("a 01 ff\nb 01FF") fails :bad_line(2, :repeated_bytes("a"))
+}
+
+test "an open byte may stand anywhere, and an allowance last" {
+  expect parse("a ??41 ?? 42????\t~{each(1, 2, 3)}# ~9 4?")[0].bytes
+    == [none, 'A', none, 'B', none, none]
+  expect parse("a 41 ~1\nb 4142 ~2 \nc 414243 ~3\nd 41?? # ~1").map(marker => marker.allowance)
+    == [1, 2, 3, 0]
+}
+
+test "any other ? or ~ is refused" {
+  expect parse("a 41 {each("4?", "?4", "?", "???", "4??1", "? ?")}") fails :bad_line(1, :bad_hex)
+  wrong = each("~", "~0", "~4", "~01", "~11", "~+1", "~ 1", "~~1", "42~1", "~1 42", "~1 ~1", "~??")
+  expect parse("a 41 {wrong}") fails :bad_line(1, :bad_allowance)
+  expect parse(each("~1", "~1 41", "a~1 41", "?? 41")) fails :bad_line(1, :bad_name)
+  expect parse("a ~1") fails :bad_line(1, :no_bytes)
+  expect parse("a {each("??", "?? ???? ~1")}") fails :bad_line(1, :no_fixed_byte)
+}
+
+test "markers of one shape are refused just if their allowances meet" {
+  (first, second, apart) = (each(0..=3), each(0..=3), each(0..=7))
+  (low, high) = (((1 << (apart / 2)) - 1).hex(2), ((1 << (apart - apart / 2)) - 1).hex(2))
+  (words, open) = (["", "~1", "~2", "~3"], each("", "??"))
+  list = "a 00{open}00 {words[first]}\nother ff\n\nb {low}{open}{high} {words[second]}"
+  if apart > first + second {
+    expect parse(list).size == 3
+  } else if first + second == 0 {
+    expect parse(list) fails :bad_line(4, :repeated_bytes("a"))
+  } else {
+    expect parse(list) fails :bad_line(4, :too_close("a"))
+  }
+}
+
+test "markers of different shapes may match at one place" {
+  expect parse("a 41?? ~3\nb ??41 ~3\nc 4141 ~3\nd 41 ~3\ne 41???? ~3\nf 4100??").size == 6
+}
+
+test "of several markers that are too close, the first is named" {
+  expect parse("a 00\nb 03\nc 03 ~2") fails :bad_line(3, :too_close("a"))
 }
 
 test "a list needs a marker" { expect parse(each("", "\n", "# a 01\n")) fails :empty }
