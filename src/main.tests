@@ -90,14 +90,14 @@ test "the command matches the model" (
   others: List<Pattern>,
   letters: List<Letter>,
 ) with scenarios {
-  patterns = model.distinct_patterns(first, others)
+  listed = model.distinct_markers(first, others)
   input = model.bytes_of(letters)
   is_whole = input.size % ((layout.data_size + layout.spare_size) * layout.pages) == 0
   with_tool(() => {
-    scenarios.write_file("list", model.marker_list(patterns))
+    scenarios.write_file("list", model.marker_list(listed))
     arguments = "-d {layout.data_size} -s {layout.spare_size} -p {layout.pages} -m list -"
     result = run_command(arguments, input: input)
-    expect result.stdout == model.expected_census(layout.geometry(), patterns, input)
+    expect result.stdout == model.expected_census(layout.geometry(), listed, input)
     expect result.exit_code == if is_whole { 0 } else { 1 }
   })
 }

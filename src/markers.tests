@@ -1,3 +1,7 @@
+import random
+import ./model
+import ./samples { Alphabet }
+
 test "names, hex in groups of any size, comments and blank lines" {
   expect parse("# Rev. B\r\nheader  42 4c\t4B48  # BLKH\r\n\r\n  bad-block.2 00ff")
     == [Marker.exact("header", "BLKH".bytes), Marker.exact("bad-block.2", [0, 255])]
@@ -62,6 +66,33 @@ test "markers of different shapes may match at one place" {
 
 test "of several markers that are too close, the first is named" {
   expect parse("a 00\nb 03\nc 03 ~2") fails :bad_line(3, :too_close("a"))
+}
+
+test "a list is read back, unless the model finds two of its markers too close" (
+  seed: u16,
+  alphabet: Alphabet,
+) {
+  var rng = random.new(seed)
+  (count, size) = (1 + rng.below(8), 1 + rng.below(4))
+  patterns = List.filled_by(count, _ => samples.bytes_from(edit rng, alphabet, size))
+  written = samples.loosened(edit rng, patterns)
+  list = model.marker_list(written)
+  for i, later in written {
+    earlier = written[..i].first_where(marker => model.are_too_close(marker, later)) else continue
+    are_exact = earlier.allowance + later.allowance == 0
+    problem: Problem = if are_exact {
+      :repeated_bytes(earlier.name)
+    } else {
+      :too_close(earlier.name)
+    }
+
+    expect parse(list) fails :bad_line(line_number, found)
+      and line_number == i + 1
+      and found == problem
+    return
+  }
+
+  expect parse(list) == written
 }
 
 test "a list needs a marker" { expect parse(each("", "\n", "# a 01\n")) fails :empty }

@@ -1,5 +1,6 @@
 // A slow and obvious census, for other tests to compare with. It calls none of the program's code.
 import ./geometry { Geometry }
+import ./markers { Marker }
 
 // A marker has one to six bytes out of only two values, so markers often occur, overlap and nest.
 pub type Letter = a | b
@@ -15,34 +16,70 @@ pub fn Layout.geometry(self) -> Geometry {
 
 pub fn bytes_of(letters: [Letter]) -> List<u8> { letters.map(letter => letter.name[0]) }
 
-pub fn distinct_patterns(first: Pattern, others: [Pattern]) -> List<List<u8>> {
+pub fn distinct_markers(first: Pattern, others: [Pattern]) -> List<Marker> {
   var patterns: List<List<u8>> = [bytes_of(first)]
   for other in others { patterns.push_unique(bytes_of(other)) }
-  patterns
+  exact_markers(patterns)
 }
 
-// Returns a marker list that calls the patterns m0, m1 and so on.
-pub fn marker_list(patterns: [List<u8>]) -> Text {
+// Calls the patterns m0, m1 and so on.
+pub fn exact_markers(patterns: [List<u8>]) -> List<Marker> {
+  List.filled_by(patterns.size, i => Marker {
+    name: "m{i}",
+    bytes: patterns[i].map(byte => some(byte)),
+  })
+}
+
+pub fn are_too_close(a: Marker, b: Marker) -> Bool {
+  if a.bytes.map(byte => byte is none) != b.bytes.map(byte => byte is none) { return false }
+  flips(a, b.bytes.map(byte => byte else 0)) <= a.allowance + b.allowance
+}
+
+// Leaves out each marker that a list would be refused for.
+pub fn kept_apart(markers: [Marker]) -> List<Marker> {
+  var kept = List<Marker>()
+  for marker in markers {
+    if not kept.any(earlier => are_too_close(earlier, marker)) { kept.push(marker) }
+  }
+
+  kept
+}
+
+pub fn marker_list(markers: [Marker]) -> Text {
   var list = ""
-  for i, pattern in patterns {
-    list.add("m{i} {pattern.map(byte => Int(byte).hex(2)).join(" ")}\n")
+  for marker in markers {
+    list.add(marker.name)
+    for byte in marker.bytes {
+      list.add(if byte is some(fixed) { " {Int(fixed).hex(2)}" } else { " ??" })
+    }
+
+    list.add(if marker.allowance > 0 { " ~{marker.allowance}\n" } else { "\n" })
   }
 
   list
 }
 
-pub fn expected_census(geometry: Geometry, patterns: [List<u8>], dump: [u8]) -> Text {
+pub fn expected_census(geometry: Geometry, markers: [Marker], dump: [u8]) -> Text {
   block_size = (geometry.data_size + geometry.spare_size) * geometry.pages_per_block
-  var out = "", totals = List.filled(patterns.size, 0), block_count = 0
+  var out = "", block_count = 0
+  var totals = List.filled(markers.size, 0), damaged = List.filled(markers.size, 0)
   for start in 0..dump.size by block_size {
     var lines = "", count = 0
-    for i, pattern in patterns {
+    for i, marker in markers {
       var offsets = List<Text>()
       for at in start..min(start + block_size, dump.size) {
-        if occurs_at(geometry, pattern, dump, at) { offsets.push("0x{at.to_radix(16, 1)}") }
+        found = data_at(geometry, dump, at, marker.bytes.size) else continue
+        flipped = flips(marker, found)
+        if flipped > marker.allowance { continue }
+        damage = if flipped > 0 { "~{flipped}" } else { "" }
+        offsets.push("0x{at.to_radix(16, 1)}{open_bytes(marker, found)}{damage}")
+        if flipped > 0 { damaged[i] += 1 }
       }
 
-      if offsets.size > 0 { lines.add("  m{i} {offsets.size}: {offsets.join(" ")}\n") }
+      if offsets.size > 0 {
+        lines.add("  {marker.name} {offsets.size}: {offsets.join(" ")}\n")
+      }
+
       count += offsets.size
       totals[i] += offsets.size
     }
@@ -54,20 +91,39 @@ pub fn expected_census(geometry: Geometry, patterns: [List<u8>], dump: [u8]) -> 
 
   total = totals.sum()
   out.add("total: {total} marker{plural(total)} in {block_count} block{plural(block_count)}\n")
-  for i, marker_total in totals { out.add("  m{i} {marker_total}\n") }
+  for i, marker in markers {
+    damage = if marker.allowance > 0 { " ({damaged[i]} damaged)" } else { "" }
+    out.add("  {marker.name} {totals[i]}{damage}\n")
+  }
+
   out
 }
 
-fn occurs_at(geometry: Geometry, pattern: [u8], dump: [u8], start: Int) -> Bool {
-  if is_spare(geometry, start) { return false }
-  var at = start
-  for byte in pattern {
-    while is_spare(geometry, at) { at += 1 }
-    if at >= dump.size or dump[at] != byte { return false }
+// Returns the data bytes from a raw offset on, if it's that of a data byte and there are enough.
+fn data_at(geometry: Geometry, dump: [u8], start: Int, size: Size) -> List<u8>? {
+  if is_spare(geometry, start) { return none }
+  var at = start, found = List<u8>()
+  while found.size < size {
+    if not is_spare(geometry, at) { found.push(try dump.get(at)) }
     at += 1
   }
 
-  true
+  found
+}
+
+fn flips(marker: Marker, found: [u8]) -> Int {
+  var count = 0
+  for at, byte in found { count += (byte ^ (marker.bytes[at] else byte)).count_ones() }
+  count
+}
+
+fn open_bytes(marker: Marker, found: [u8]) -> Text {
+  var spaced = ""
+  for at, byte in found {
+    spaced.add(if marker.bytes[at] is none { Int(byte).hex(2) } else { " " })
+  }
+
+  if spaced.is_blank() { "" } else { "={spaced.words().list().join(",")}" }
 }
 
 fn is_spare(geometry: Geometry, at: Int) -> Bool {

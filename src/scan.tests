@@ -30,8 +30,8 @@ fn scan_in_small_pieces() -> u8 {
   0
 }
 
-fn with_dump(patterns: [List<u8>], dump: [u8], scene: fn()) {
-  list = model.marker_list(patterns)
+fn with_dump(listed: [Marker], dump: [u8], scene: fn()) {
+  list = model.marker_list(listed)
   files = [("list", list.bytes), ("dump", dump)]
   scenarios.run(scan_in_small_pieces, autostart: false, files: files, scene)
 }
@@ -43,25 +43,53 @@ test "wherever the dump is cut, the census is the model's" (
   letters: List<Letter>,
   piece_size: OneToFive,
 ) with scenarios {
-  patterns = model.distinct_patterns(first, others)
+  listed = model.distinct_markers(first, others)
   dump = model.bytes_of(letters)
   expected = scenarios.CommandResult {
-    stdout: model.expected_census(layout.geometry(), patterns, dump),
+    stdout: model.expected_census(layout.geometry(), listed, dump),
   }
 
   arguments = "{layout.data_size} {layout.spare_size} {layout.pages} {piece_size}"
-  with_dump(patterns, dump, () => {
+  with_dump(listed, dump, () => {
     expect run_command("{arguments} dump") == expected
     expect run_command(arguments, input: dump) == expected
   })
 }
 
-// The pieces are whole pages, which are searched where they lie. A last one that's cut short isn't.
+test "wherever the dump is cut, its open bytes and flipped bits are the model's" (
+  seed: u16,
+  alphabet: Alphabet,
+  layout: Layout,
+) with scenarios {
+  var rng = random.new(seed)
+  (count, size, piece_size) = (1 + rng.below(5), 1 + rng.below(100), 1 + rng.below(60))
+  patterns = samples.patterns(edit rng, alphabet, count, 1)
+  listed = model.kept_apart(samples.loosened(edit rng, patterns))
+  var dump = List<u8>()
+  for page in samples.stream(edit rng, alphabet, patterns, size).chunks(layout.data_size) {
+    dump.extend(page)
+    dump.append(samples.bytes_from(edit rng, alphabet, layout.spare_size))
+  }
+
+  expected = scenarios.CommandResult {
+    stdout: model.expected_census(layout.geometry(), listed, dump),
+  }
+
+  arguments = "{layout.data_size} {layout.spare_size} {layout.pages} {piece_size}"
+  with_dump(listed, dump, () => {
+    expect run_command("{arguments} dump") == expected
+    expect run_command(arguments, input: dump) == expected
+  })
+}
+
+// The pieces are whole pages, which are searched where they lie if the markers are exact. A last
+// one that's cut short isn't.
 test "with pages as large as a real chip's, the census is the model's" (
   seed: u16,
   alphabet: Alphabet,
   is_cut_short: Bool,
 ) with scenarios {
+  is_exact = each(true, false)
   var rng = random.new(seed)
   (count, min_size) = (1 + rng.below(6), 1 + rng.below(6))
   patterns = samples.patterns(edit rng, alphabet, count, min_size)
@@ -76,16 +104,27 @@ test "with pages as large as a real chip's, the census is the model's" (
   if is_cut_short { dump.truncate(dump.size - rng.below(geometry.page_size())) }
 
   piece_size = geometry.page_size() * (1 + rng.below(3))
-  expected = scenarios.CommandResult { stdout: model.expected_census(geometry, patterns, dump) }
+  listed = if is_exact {
+    model.exact_markers(patterns)
+  } else {
+    model.kept_apart(samples.loosened(edit rng, patterns))
+  }
+
+  expected = scenarios.CommandResult { stdout: model.expected_census(geometry, listed, dump) }
   arguments = "512 {geometry.spare_size} {geometry.pages_per_block} {piece_size}"
-  with_dump(patterns, dump, () => {
+  with_dump(listed, dump, () => {
     expect run_command("{arguments} dump") == expected
     expect run_command(arguments, input: dump) == expected
   })
 }
 
 const repeating_dump = "abbab".repeat(12)
-const in_repeating_dump: List<List<u8>> = ["abba".bytes, "ab".bytes]
+
+const in_repeating_dump: List<Marker> = [
+  Marker.exact("m0", "abba"),
+  Marker.exact("m1", "ab"),
+  Marker { name: "m2", bytes: ['b', none, 'b'], allowance: 2 },
+]
 
 fn repeating_census() -> Text { census_of(repeating_dump) }
 
