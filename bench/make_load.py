@@ -1,10 +1,12 @@
-# Writes the dump of a used chip, and three marker lists, to time the tool on.
+# Writes the dump of a used chip, and five marker lists, to time the tool on.
 #
 #     python3 bench/make_load.py FOLDER [BLOCKS]
 #     census -d 4096 -s 224 -p 64 -m FOLDER/few FOLDER/dump > FOLDER/census
 #
 # The default number of blocks makes 9 GB. `few` has 50 markers and `many` has 3,000. `awkward` adds
-# to `few` some that are very short, or are found in the text or in erased blocks.
+# to `few` some that are very short, or are found in the text or in erased blocks. `counters` has 50
+# markers of 8 to 16 fixed bytes, each with four open bytes after them and ~1, and `scattered` has the
+# open bytes anywhere.
 import os
 import random
 import sys
@@ -34,6 +36,16 @@ def write_list(path, markers):
         file.writelines(f"m{i} {marker.hex()}\n" for i, marker in enumerate(markers))
 
 
+def write_inexact_list(path, markers, is_scattered):
+    places = random.Random(1)  # The dump doesn't depend on these lists.
+    with open(path, "w") as file:
+        for i, marker in enumerate([marker for marker in markers if len(marker) >= 8][:50]):
+            words = marker.hex(" ").split()
+            for _ in range(4):
+                words.insert(places.randint(0, len(words)) if is_scattered else len(words), "??")
+            file.write(f"m{i} {' '.join(words)} ~1\n")
+
+
 def written_block(text, markers):
     data = bytearray()
     while len(data) < BLOCK_DATA:
@@ -61,6 +73,8 @@ def main(folder, block_count=32768):
     write_list(f"{folder}/few", markers[:50])
     write_list(f"{folder}/many", markers)
     write_list(f"{folder}/awkward", markers[:50] + awkward)
+    write_inexact_list(f"{folder}/counters", markers, is_scattered=False)
+    write_inexact_list(f"{folder}/scattered", markers, is_scattered=True)
 
     text = " ".join(random.choices(WORDS, k=2_000_000)).replace(" . ", ".\n").encode()
     with open(f"{folder}/dump", "wb") as file:

@@ -182,7 +182,7 @@ pub fn Anchors.add(edit self, marker: Size, bytes: [u8]) -> Size? {
 }
 
 // A guess at how often these bytes occur in a dump. It only affects the speed.
-fn commonness(bytes: [u8]) -> Int {
+pub fn commonness(bytes: [u8]) -> Int {
   bytes.sum(byte => match byte {
     0 | 0xff => 4
     ' ' | 'a'..='z' => 2

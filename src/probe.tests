@@ -62,3 +62,35 @@ test "when the automaton takes over from the sieve, it leaves the inexact marker
     + patterns.map(bytes => Marker.exact("m", bytes))
   expect hits_in(patterns.flatten(), markers) == plain_hits(patterns.flatten(), markers)
 }
+
+test "a damaged marker in erased flash is found near each edge of a row, a group and the text" {
+  pattern = each(
+    "W?A",
+    "??WEAR??",
+    "a header with ?? and more bytes than there are starts in one row, so it's long",
+  )
+  (size, flipped) = (each(8195, 8300), each(2, pattern.size - 3))
+  edge = each(0, 64, 4096, 4160, 8192, size)
+  for at in max(edge - pattern.size - 1, 0)..=min(edge + 1, size - pattern.size) {
+    var text = List.filled(size, u8(0xff))
+    text[at..at + pattern.size].copy_from(pattern)
+    text[at + flipped] ^= 0x10
+    expect starts_in(text, pattern, 1) == [at]
+  }
+}
+
+test "a marker that's nearly blank flash is found just where its allowance says" {
+  var bytes = List<u8?>.filled(each(3, 64, 65, 66, 300), 0), text = List.filled(4400, u8(0))
+  (bytes[0], bytes[1]) = (none, 1)
+  bytes[bytes.size - 1] = 1  // The samples' flipped bits merge into one.
+  text[each(100, 4158, 4159, 4160, 4399)] = 1
+  markers = [Marker { name: "m", bytes, allowance: each(1, 2) }]
+  expect hits_in(text, markers) == plain_hits(text, markers)
+}
+
+test "256 flipped bits aren't taken for none" {
+  var text = List.filled(200, u8(0xff))
+  text[50..54].copy_from("WEAR")
+  bytes: List<u8?> = concat(["WEAR", List.filled(32, u8(0))]).map(byte => some(byte))
+  expect hits_in(text, [Marker { name: "m", bytes, allowance: 3 }]) == []
+}

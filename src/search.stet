@@ -5,7 +5,7 @@
 // markers are. A marker with open bytes or an allowance gets a probe of its own.
 import extra/multi_search
 import ./markers { Marker }
-import ./probe { Probes }
+import ./probe { Probe, Probes }
 import ./readings { Reading, is_reading_at }
 import ./sieve { Sieve }
 
@@ -58,7 +58,7 @@ pub type Finder {
   claim every i, anchored in @sieve.added() {
     i < @markers.size and is_just(@markers[i], anchored.bytes)
   }
-  claim every i, probe in @probes { i < @markers.size and probe == @markers[i] }
+  claim every i, probe in @probes { i < @markers.size and probe.marker == @markers[i] }
   claim every i, marker in @markers { @probes.has(i) or marker.is_exact() }
   // Each marker is with just one of the three.
   claim every i: Size {
@@ -109,11 +109,11 @@ pub fn Finder.compile(markers: [Marker]) -> Finder? {
     }
 
     invariant every j, anchored in sieve.added() { j < i and is_just(markers[j], anchored.bytes) }
-    invariant every j, probe in probes { j < i and probe == markers[j] }
+    invariant every j, probe in probes { j < i and probe.marker == markers[j] }
     invariant every j in others { j < i }
 
     if not marker.is_exact() {
-      probes[i] = marker
+      probes[i] = Probe.new(marker)
     } else if not sieve.add(i, exact_bytes(marker)) {
       others.push(i)
     }
@@ -192,5 +192,5 @@ pub fn Finder.read(self, hits: [Hit], text: [u8]) -> List<Reading?> {
   claim @are_readings(result, hits, text)
 
   if @is_exact() { return [] }
-  hits.map(hit => Reading.at(try @probes.get(hit.marker), text, hit.data_offset))
+  hits.map(hit => Reading.at((try @probes.get(hit.marker)).marker, text, hit.data_offset))
 }

@@ -18,7 +18,7 @@ import ./search { Hit, times_found }
 
 pub const row_size = 64
 pub const row_reach = row_size + gram_size - 1  // The bytes that a row's grams are made of.
-const group_rows = 64
+pub const group_rows = 64
 
 // A gram's first three bytes choose a word of the filter, and each of its four bytes chooses a bit
 // in one byte of that word. The bits of the markers' grams are 0.
@@ -280,7 +280,7 @@ fn Sieve.is_blank(self, rows: [u8]) -> Bool {
 }
 
 // Returns whether all of the group's bytes are the same.
-simd fn is_one_byte(group: [u8]) -> Bool {
+pub simd fn is_one_byte(group: [u8]) -> Bool {
   require group.size >= row_size
   claim if result {
     every byte in group { byte == group[0] }
