@@ -82,6 +82,11 @@ fn add_sightings(
 inline fn add_offsets(edit out: List<u8>, marker: Marker, readings: BySighting, own: [Sighting]) {
   claim out == old out + offsets_text(marker, readings, own)
 
+  if readings.is_empty() {
+    for sighting in own { add_offset(edit out, sighting.raw_offset) }
+    return
+  }
+
   for sighting in own {
     add_offset(edit out, sighting.raw_offset)
     if readings.get(sighting) is some(reading) { add_reading(edit out, marker, reading) }
