@@ -5,9 +5,11 @@ import random
 import subprocess
 
 
+# A pattern is its bytes, or the text that follows its name in the list.
 def census(dump, data, spare, pages, patterns, **options):
+    texts = [pattern if isinstance(pattern, str) else pattern.hex() for pattern in patterns]
     with open("markers", "w") as file:
-        file.writelines(f"m{i} {pattern.hex()}\n" for i, pattern in enumerate(patterns))
+        file.writelines(f"m{i} {text}\n" for i, text in enumerate(texts))
     arguments = f"-d {data} -s {spare} -p {pages} -m markers {dump}".split()
     command = [os.environ["PROGRAM"], *arguments]
     return subprocess.run(command, stdout=subprocess.PIPE, check=True, **options).stdout.decode()
@@ -17,12 +19,14 @@ def counted(count, noun):
     return f"{count} {noun}" + ("" if count == 1 else "s")
 
 
-# `offsets` has a list of raw offsets for each marker.
-def report(offsets, block_size, block_count):
+# `offsets` has a list of raw offsets for each marker. If the markers have allowances, `readings` has
+# what follows each offset, by its marker and offset.
+def report(offsets, block_size, block_count, readings=None):
     blocks = [{} for _ in range(block_count)]
     for marker, found in enumerate(offsets):
         for at in sorted(found):
-            blocks[at // block_size].setdefault(marker, []).append(hex(at))
+            reading = readings[marker, at] if readings else ""
+            blocks[at // block_size].setdefault(marker, []).append(hex(at) + reading)
 
     lines = []
     for number, block in enumerate(blocks):
@@ -32,7 +36,10 @@ def report(offsets, block_size, block_count):
 
     total = counted(sum(map(len, offsets)), "marker")
     lines.append(f"total: {total} in {counted(block_count, 'block')}")
-    lines += [f"  m{marker} {len(found)}" for marker, found in enumerate(offsets)]
+    for marker, found in enumerate(offsets):
+        lines.append(f"  m{marker} {len(found)}")
+        if readings:
+            lines[-1] += f" ({sum('~' in readings[marker, at] for at in found)} damaged)"
     return "\n".join(lines) + "\n"
 
 
@@ -56,6 +63,45 @@ def check_many_gigabytes():
     printed = census("dump", data, spare, pages, patterns)
     os.remove("dump")
     assert printed == report(offsets, pages * page_size, block_count)
+
+
+# Fifty markers of 8 to 16 fixed bytes and four open ones, with ~1. They're written across spare
+# areas with up to two flipped bits, and each spare area has a whole one that mustn't count.
+def check_counters(data, spare, pages, block_count, every):
+    page_size = data + spare
+    shapes = [list(random.randbytes(random.randint(8, 16))) for _ in range(50)]
+    for shape in shapes:
+        for _ in range(4):
+            shape.insert(random.randint(0, len(shape)), None)
+
+    def occurrence(shape):
+        return bytearray(random.randrange(256) if byte is None else byte for byte in shape)
+
+    offsets, readings = [[] for _ in shapes], {}
+    with open("dump", "wb") as file:
+        file.truncate(block_count * pages * page_size)
+        for page in range(0, block_count * pages - 1, every):
+            marker, flips = random.randrange(len(shapes)), random.randrange(3)
+            shape = shapes[marker]
+            written = occurrence(shape)
+            fixed = [at for at, byte in enumerate(shape) if byte is not None]
+            for at, bit in random.sample([(at, bit) for at in fixed for bit in range(8)], flips):
+                written[at] ^= 1 << bit
+
+            split = random.randint(1, len(shape))
+            at = page * page_size + data - split
+            decoy = occurrence(random.choice(shapes)).ljust(spare, b"\0")
+            file.seek(at)
+            file.write(written[:split] + decoy + written[split:])
+            if flips <= 1:
+                runs = "".join(f"{w:02x}" if s is None else " " for s, w in zip(shape, written))
+                offsets[marker].append(at)
+                readings[marker, at] = "=" + ",".join(runs.split()) + "~1" * flips
+
+    lines = ["".join("??" if b is None else f"{b:02x}" for b in shape) + " ~1" for shape in shapes]
+    printed = census("dump", data, spare, pages, lines)
+    os.remove("dump")
+    assert printed == report(offsets, pages * page_size, block_count, readings)
 
 
 # The dump has only two byte values, so markers lie across every edge of a piece.
@@ -115,6 +161,8 @@ def check_overwritten_file():
 
 random.seed(1)
 check_many_gigabytes()
+check_counters(2048, 64, 64, 65536, every=831)
+check_counters(64, 20, 30_000, 2, every=1)  # A block has many pieces.
 check_shrinking_file()
 check_overwritten_file()
 check_dense(512, 16, 32, 200, [3, 3, 4, 5, 8, 13] + [12] * 100)
