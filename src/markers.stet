@@ -3,6 +3,8 @@
 //
 //   header  42 4c 4b 48  # BLKH
 //   wear    57454152 ???????? ~1
+part proofs/markers
+
 import codec
 
 pub type Flips = Int where 0 <= it <= 3  // A number of flipped bits.
@@ -64,7 +66,20 @@ pub spec fn bits_apart(first: [u8?], second: [u8?]) -> Int {
 
 pub spec fn are_apart(markers: [Marker]) -> Bool {
   every i, later in markers {
-    every earlier in markers[..i] { not are_too_close(earlier, later) }
+    every j in 0..i { not are_too_close(markers[j], later) }
+  }
+}
+
+// Whatever the data is, no place in it counts as two markers with one length and the same open
+// places.
+pub proof fn never_counted_as_two(markers: [Marker], i: Int, j: Int, text: [u8], start: Int) {
+  require are_apart(markers), 0 <= j < i < markers.size
+  require have_same_shape(markers[j].bytes, markers[i].bytes)
+  claim not (markers[j].occurs_at(text, start) and markers[i].occurs_at(text, start))
+
+  size = markers[i].bytes.size
+  if 0 <= start <= text.size - size {
+    triangle(markers[j].bytes, markers[i].bytes, text[start..start + size], size)
   }
 }
 
@@ -143,6 +158,8 @@ pub fn parse(text: [u8]) -> List<Marker> fails InvalidList {
   var with_allowance = List<Marker>(), line_number = 0
   for line in as_plain_text(text).split('\n') {
     invariant every earlier in markers { names.has(earlier.name) and patterns.has(earlier.bytes) }
+    invariant every earlier in markers { earlier.allowance == 0 or with_allowance.has(earlier) }
+    invariant are_apart(markers)
 
     line_number += 1
     parsed = parse_line(line) catch problem { fail :bad_line(line_number, problem) }
@@ -158,6 +175,10 @@ pub fn parse(text: [u8]) -> List<Marker> fails InvalidList {
 
     if patterns.get(marker.bytes) is some(name) {
       fail :bad_line(line_number, :repeated_bytes(name))
+    }
+
+    prove every earlier in markers { not are_too_close(earlier, marker) } by {
+      close_is_same(earlier, marker)
     }
 
     names.add(marker.name)

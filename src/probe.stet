@@ -4,9 +4,11 @@
 // Each marker is tried at a row of 64 starts at once. Four of its fixed bytes rule out nearly every
 // row, and in the others all of its flipped bits are counted. So the time grows with the number of
 // these markers, but hardly depends on their shapes.
+part proofs/probe
+
 import masks
 import ./anchors { commonness }
-import ./markers { Marker }
+import ./markers { Marker, flips_in }
 import ./search { Hit, times_found }
 import ./sieve { group_rows, is_one_byte, row_size }
 
@@ -19,12 +21,14 @@ const sample_count = 4
 data Sample { at: Size, value: u8 }
 
 pub type Probe { pub readonly marker: Marker, samples: [Sample; sample_count] }
-  claim every sample in @samples {
-    @marker.bytes.get(sample.at) is some(some(own)) and own == sample.value
-  }
+  claim every sample in @samples { sample.is_of(@marker.bytes) }
 
 // Each key is the marker's position in the list.
 pub type Probes = Map<Size, Probe>
+
+spec fn occurs(probes: Probes, text: [u8], start: Int, marker: Size) -> Bool {
+  probes.get(marker) is some(probe) and probe.marker.occurs_at(text, start)
+}
 
 // Samples the rarest bytes, with different values if it can. A short marker has some sampled twice.
 pub fn Probe.new(marker: Marker) -> Probe {
@@ -32,11 +36,15 @@ pub fn Probe.new(marker: Marker) -> Probe {
 
   var fixed = List<Sample>()
   for at, byte in marker.bytes {
+    invariant every sample in fixed { sample.is_of(marker.bytes) }
+
     if byte is some(value) { fixed.push(Sample { at, value }) }
   }
 
   var samples = [fixed[0]; sample_count]
   for i in 0..sample_count {
+    invariant every sample in samples { sample.is_of(marker.bytes) }
+
     samples[i] =
       fixed.min_by(sample => cost_of(sample, samples[..i])) else panic("one byte is fixed")
   }
@@ -57,8 +65,7 @@ pub fn find_all(probes: Probes, text: [u8], edit hits: List<Hit>) {
   claim every start: Int {
     every marker: Size {
       times_found(hits, start, marker)
-        == times_found(old hits, start, marker)
-          + Int(probes.get(marker) is some(probe) and probe.marker.occurs_at(text, start))
+        == times_found(old hits, start, marker) + Int(occurs(probes, text, start, marker))
     }
   }
 
@@ -66,12 +73,34 @@ pub fn find_all(probes: Probes, text: [u8], edit hits: List<Hit>) {
 
   var from: Size = 0
   while from < text.size {
+    invariant every start: Int {
+      every marker: Size {
+        times_found(hits, start, marker)
+          == times_found(old hits, start, marker)
+            + Int(start < from and occurs(probes, text, start, marker))
+      }
+    }
+
     to = min(from + group_size, text.size)
     is_blank = text.slice(from, to + row_size) is some(rows) and is_one_byte(rows)
     for number, probe in probes {
+      invariant every start: Int {
+        every marker: Size {
+          times_found(hits, start, marker)
+            == times_found(old hits, start, marker) + Int(
+              start < (if _rest.has(marker) { from } else { to })
+                and occurs(probes, text, start, marker)
+            )
+        }
+      }
+
       // In erased flash, every start in the group gives the answer that the first one does.
       size = probe.marker.bytes.size
-      if is_blank and size <= row_size and not probe.is_at(text, from) { continue }
+      if is_blank and size <= row_size and not probe.is_at(text, from) {
+        proof blank_is_all_alike(probe.marker, text, from, to)
+        continue
+      }
+
       probe.find_in_group(number, text, from, to, edit hits)
     }
 
@@ -88,25 +117,81 @@ fn Probe.is_at(self, text: [u8], start: Size) -> Bool {
 // Adds the occurrences that start in `from..to`.
 fn Probe.find_in_group(self, number: Size, text: [u8], from: Size, to: Size, edit hits: List<Hit>) {
   require from <= to <= from + group_size
+  claim every start: Int {
+    every marker: Size {
+      times_found(hits, start, marker)
+        == times_found(old hits, start, marker)
+          + Int(marker == number and from <= start < to and @marker.occurs_at(text, start))
+    }
+  }
 
   end = min(to, text.size - @marker.bytes.size + 1)
   if end <= from { return }
 
   row_count = (end - from) / row_size
   var rows = @pick_rows(text, from, row_count)
+  prove every start in from..from + row_count * row_size {
+    has_bit(rows, (start - from) / row_size) or not @marker.occurs_at(text, start)
+  } by {
+    is_safe_to_skip(self, text, start)
+  }
+
   while rows != 0 {
-    row_start = from + masks.first_set_bit(rows) * row_size
-    var starts = match_row(@marker, text, row_start)
-    while starts != 0 {
-      hits.push(Hit { data_offset: row_start + masks.first_set_bit(starts), marker: number })
-      starts = masks.clear_first_set_bit(starts)
+    invariant every row in row_count..group_rows { not has_bit(rows, row) }
+    invariant every start: Int {
+      is_done =
+        from <= start < from + row_count * row_size and not has_bit(rows, (start - from) / row_size)
+      every marker: Size {
+        times_found(hits, start, marker)
+          == times_found(old hits, start, marker)
+            + Int(marker == number and is_done and @marker.occurs_at(text, start))
+      }
     }
 
+    row_start = from + masks.first_set_bit(rows) * row_size
+    add_hits(edit hits, number, row_start, match_row(@marker, text, row_start))
     rows = masks.clear_first_set_bit(rows)
   }
 
-  for start in from + row_count * row_size..end {
-    if @is_at(text, start) { hits.push(Hit { data_offset: start, marker: number }) }
+  for at in from + row_count * row_size..end {
+    invariant every start: Int {
+      every marker: Size {
+        times_found(hits, start, marker)
+          == times_found(old hits, start, marker)
+            + Int(marker == number and from <= start < at and @marker.occurs_at(text, start))
+      }
+    }
+
+    if @is_at(text, at) { hits.push(Hit { data_offset: at, marker: number }) }
+  }
+}
+
+// Adds a hit for each of the row's starts whose bit is set.
+fn add_hits(edit hits: List<Hit>, number: Size, row_start: Size, starts: u64) {
+  claim every start: Int {
+    every marker: Size {
+      times_found(hits, start, marker)
+        == times_found(old hits, start, marker)
+          + Int(marker == number and has_bit(starts, start - row_start))
+    }
+  }
+
+  var left = starts
+  while left != 0 {
+    invariant every k in 0..row_size {
+      if has_bit(left, k) { has_bit(starts, k) }
+    }
+
+    invariant every start: Int {
+      is_done = has_bit(starts, start - row_start) and not has_bit(left, start - row_start)
+      every marker: Size {
+        times_found(hits, start, marker)
+          == times_found(old hits, start, marker) + Int(marker == number and is_done)
+      }
+    }
+
+    hits.push(Hit { data_offset: row_start + masks.first_set_bit(left), marker: number })
+    left = masks.clear_first_set_bit(left)
   }
 }
 
@@ -114,6 +199,10 @@ fn Probe.find_in_group(self, number: Size, text: [u8], from: Size, to: Size, edi
 // are merged into one byte, so that one count does for all four. That can only count too few.
 simd fn Probe.pick_rows(self, text: [u8], from: Size, row_count: Size) -> u64 {
   require row_count <= group_rows
+  claim every row in row_count..group_rows { not has_bit(result, row) }
+  claim every start in from..from + row_count * row_size {
+    has_bit(result, (start - from) / row_size) or @rules_out(text, start)
+  }
 
   size = row_count * row_size
   (a, b, c, d) = (@samples[0], @samples[1], @samples[2], @samples[3])
@@ -122,6 +211,13 @@ simd fn Probe.pick_rows(self, text: [u8], from: Size, row_count: Size) -> u64 {
   allowance = u8(@marker.allowance)
   var picked: u64 = 0, bit: u64 = 1, at: Size = 0
   while at + row_size <= size {
+    invariant at % row_size == 0 and at <= size
+    invariant at >= group_size or bit == 1 << (at / row_size)
+    invariant every row in at / row_size..group_rows { not has_bit(picked, row) }
+    invariant every start in from..from + at {
+      has_bit(picked, (start - from) / row_size) or @rules_out(text, start)
+    }
+
     var flipped = [u8(0); row_size], counts = [u8(0); row_size]
     for k in 0..row_size {
       flipped[k] = (at_a[at + k] ^ a.value)
@@ -131,6 +227,10 @@ simd fn Probe.pick_rows(self, text: [u8], from: Size, row_count: Size) -> u64 {
     }
 
     for k in 0..row_size { counts[k] = u8.wrap(flipped[k].count_ones()) }
+    prove every start in from + at..from + at + row_size {
+      @rules_out(text, start) == (counts[start - from - at] > allowance)
+    }
+
     picked |= if masks.bitmask_x64(k => counts[k] <= allowance) != 0 { bit } else { 0 }
     bit <<%= 1
     at += row_size
@@ -141,9 +241,24 @@ simd fn Probe.pick_rows(self, text: [u8], from: Size, row_count: Size) -> u64 {
 
 // Returns a bit for each of the row's starts, which is set if the marker occurs there.
 simd fn match_row(marker: Marker, text: [u8], row_start: Size) -> u64 {
+  require row_start + row_size - 1 + marker.bytes.size <= text.size
+  claim every k in 0..row_size { has_bit(result, k) == marker.occurs_at(text, row_start + k) }
+
   allowance = u8(marker.allowance)
   var flips = [u8(0); row_size]
   for at, byte in marker.bytes {
+    invariant every k in 0..row_size {
+      flips[k] == min(flips_so_far(marker.bytes, at, text, row_start + k), marker.allowance + 1)
+    }
+
+    prove every k in 0..row_size {
+      flips_so_far(marker.bytes, at + 1, text, row_start + k)
+        == flips_so_far(marker.bytes, at, text, row_start + k)
+          + if byte is some(own) { (own ^ text[row_start + at + k]).count_ones() } else { 0 }
+    } by {
+      one_more_byte(marker.bytes, at, text, row_start + k)
+    }
+
     fixed = byte else continue
     found = text[row_start + at..][..row_size]
 
@@ -152,7 +267,13 @@ simd fn match_row(marker: Marker, text: [u8], row_start: Size) -> u64 {
       flips[k] = min(flips[k] + u8.wrap((fixed ^ found[k]).count_ones()), allowance + 1)
     }
 
-    if masks.bitmask_x64(k => flips[k] <= allowance) == 0 { return 0 }
+    if masks.bitmask_x64(k => flips[k] <= allowance) == 0 {
+      prove every k in 0..row_size { not marker.occurs_at(text, row_start + k) } by {
+        flips_only_grow(marker.bytes, at + 1, text, row_start + k)
+      }
+
+      return 0
+    }
   }
 
   masks.bitmask_x64(k => flips[k] <= allowance)

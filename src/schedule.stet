@@ -120,6 +120,6 @@ fn Schedule.collect(edit self) -> List<Outcome> {
 }
 
 // Even a piece with no hits has room for some.
-fn memory_size(outcome: Outcome) -> Size {
+fn memory_size(outcome: Outcome) -> Int {
   2048 + if outcome is :searched(stretch) { stretch.memory_size() } else { 0 }
 }

@@ -4,7 +4,7 @@
 // automaton, which is several times slower, but takes time in proportion to the text whatever the
 // markers are. A marker with open bytes or an allowance gets a probe of its own.
 import extra/multi_search
-import ./markers { Marker }
+import ./markers { Marker, no_flips }
 import ./probe { Probe, Probes }
 import ./readings { Reading, is_reading_at }
 import ./sieve { Sieve }
@@ -41,6 +41,15 @@ spec fn is_just(marker: Marker, bytes: [u8]) -> Bool {
   marker.allowance == 0
     and marker.bytes.size == bytes.size
     and every at, byte in bytes { marker.bytes[at] == byte }
+}
+
+proof fn exact_occurs(marker: Marker, bytes: [u8], text: [u8], start: Int) {
+  require is_just(marker, bytes)
+  claim marker.occurs_at(text, start) == appears_at(text, bytes, start)
+
+  if 0 <= start <= text.size - bytes.size {
+    no_flips(marker.bytes, text[start..start + bytes.size])
+  }
 }
 
 // `markers` has each needle's position in the marker list.
@@ -155,6 +164,17 @@ pub fn Finder.find_all(self, text: [u8]) -> List<Hit> {
   // Another core frees this, and its allocator keeps blocks of each size it sees.
   hits.reserve(128)
   @sieve.find_all(text, edit hits)
+  prove every start: Int {
+    every marker: Size {
+      times_found(hits, start, marker)
+        == Int(@sieve.added().has(marker) and occurs(@markers, text, start, marker))
+    }
+  } by {
+    if @sieve.added().get(marker) is some(anchored) {
+      exact_occurs(@markers[marker], anchored.bytes, text, start)
+    }
+  }
+
   probe.find_all(@probes, text, edit hits)
   if @automaton is some(automaton) { automaton.add_hits(text, hits) } else { hits }
 }
@@ -183,8 +203,9 @@ pub fn Finder.is_exact(self) -> Bool { @probes.is_empty() }
 // Whether each hit has the reading at its own place. If all markers are exact, there's no list.
 pub spec fn Finder.are_readings(self, readings: [Reading?], hits: [Hit], text: [u8]) -> Bool {
   readings.size == (if @is_exact() { 0 } else { hits.size }) and every i, reading in readings {
-    @markers.get(hits[i].marker) is some(marker)
-      and is_reading_at(reading, marker, text, hits[i].data_offset)
+    if @markers.get(hits[i].marker) is some(marker) {
+      is_reading_at(reading, marker, text, hits[i].data_offset)
+    }
   }
 }
 

@@ -5,7 +5,7 @@ part proofs/stretch
 
 import ./geometry { Geometry, data_by_page, data_in, size_by_page, starts_any_page, strip_spare }
 import ./markers { Marker }
-import ./readings { Reading }
+import ./readings { Reading, is_reading_at, reading_moves }
 import ./search { Batch, Finder, Hit, are_all_hits, occurs, times_found }
 
 // Data offsets here count from the stretch's start.
@@ -13,6 +13,7 @@ pub type Stretch {
   pub readonly searched: Size = 0,  // Every marker that starts before this has been found.
   hits: List<Hit> = [],  // Those markers, in order, unless they've been taken.
   readings: List<Reading?> = [],  // What the data has at those hits.
+  open_size: Size = 0,  // How many open bytes those have.
   head: List<u8> = [],  // If any were searched, the first bytes, for the stretch before this one.
   pending: List<u8> = [],  // The data from `searched` on.
   pub readonly data: ProofOnly<List<u8>> = proof_only([]),  // All of its data.
@@ -76,9 +77,8 @@ pub fn Stretch.of(geometry: Geometry, finder: Finder, raw_offset: Size, piece: [
 }
 
 // Returns roughly how many bytes its lists take.
-pub fn Stretch.memory_size(self) -> Size {
-  in_readings = @readings.sum(reading => 32 + (reading?.open_bytes.size else 0))
-  16 * @hits.size + in_readings + @head.size + @pending.size
+pub fn Stretch.memory_size(self) -> Int {
+  16 * @hits.size + 32 * @readings.size + @open_size + @head.size + @pending.size
 }
 
 // Returns whether searching the spare bytes and the pages' joints is less work than moving the
@@ -227,6 +227,7 @@ pub fn Stretch.append(edit self, finder: Finder, take next: Stretch) {
   shift(edit next.hits, @searched)
   @hits.append(take next.hits)
   @readings.append(take next.readings)
+  @open_size += next.open_size
   proof hits_join(
     finder.markers,
     @data,
@@ -242,6 +243,7 @@ pub fn Stretch.append(edit self, finder: Finder, take next: Stretch) {
 }
 
 fn shift(edit hits: [Hit], distance: Size) {
+  claim is_shifted(hits, old hits, distance)
   claim every start: Int {
     every marker: Size {
       times_found(hits, start, marker) == times_found(old hits, start - distance, marker)
@@ -267,6 +269,7 @@ pub fn Stretch.take_batch(edit self) -> Batch {
   claim result.readings == old @readings and @readings.is_empty()
 
   @taken = proof_only(@searched)
+  @open_size = 0
   Batch { hits: replace(edit @hits, []), readings: replace(edit @readings, []), end: @searched }
 }
 
@@ -292,9 +295,12 @@ fn Stretch.search(edit self, finder: Finder, count: Size, is_at_end: Bool = fals
 
   if @searched == 0 { @head = @pending.first_items(finder.lookahead) }
   var found = finder.search(@pending, count)
-  @readings.append(finder.read(found, @pending))
+  readings = finder.read(found, @pending)
   spec unshifted = found
   shift(edit found, @searched)
+  proof readings_move(finder, readings, unshifted, @pending, found, @data, @searched)
+  @open_size += readings.sum(reading => reading?.open_bytes.size else 0)
+  @readings.append(readings)
   @hits.append(found)
   proof hits_join(finder.markers, @data, old @hits, unshifted, @hits, @taken, @searched, count)
   @pending.remove_range(0, count)

@@ -101,3 +101,13 @@ test "a reading has the data's bytes and flips, however two stretches are cut" {
     end: 14,
   }
 }
+
+test "open bytes count toward a stretch's memory until they're taken" {
+  marker = Marker { name: "m", bytes: [some('a')] + List.filled(1000, none) }
+  finder = Finder.compile([marker]) else panic("one marker fits")
+  var stretch = Stretch.of(tiny, finder, 0, "a".repeat(5000))
+  stretch.append(finder, Stretch.of(tiny, finder, 5000, "a".repeat(5000)))
+  expect stretch.memory_size() > 5000 * 1000
+  _ = stretch.take_batch()
+  expect stretch.memory_size() == 2 * finder.lookahead
+}

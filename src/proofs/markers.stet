@@ -1,0 +1,48 @@
+// Lemmas about flipped bits.
+part of markers
+
+pub proof fn no_flips(bytes: [u8?], found: [u8]) {
+  require bytes.size <= found.size
+  claim (flips_in(bytes, found) == 0)
+    == every at, byte in bytes { (byte else found[at]) == found[at] }
+
+  if bytes.size > 0 { no_flips(bytes[..bytes.size - 1], found) }
+}
+
+proof fn bytes_triangle(a: u8, b: u8, found: u8) {
+  claim (a ^ b).count_ones() <= (a ^ found).count_ones() + (b ^ found).count_ones() by bits
+}
+
+// Two markers are no further from each other than their distances from the data, added together.
+proof fn triangle(first: [u8?], second: [u8?], found: [u8], count: Int) {
+  require 0 <= count <= first.size, first.size == second.size, first.size == found.size
+  decreases count
+  claim bits_apart(first[..count], second)
+    <= flips_in(first[..count], found) + flips_in(second[..count], found)
+
+  if count > 0 {
+    triangle(first, second, found, count - 1)
+    if first[count - 1] is some(a) and second[count - 1] is some(b) {
+      bytes_triangle(a, b, found[count - 1])
+    }
+  }
+}
+
+proof fn none_apart(first: [u8?], second: [u8?], count: Int) {
+  require have_same_shape(first, second), 0 <= count <= first.size
+  decreases count
+  claim if bits_apart(first[..count], second) == 0 {
+    every at in 0..count { first[at] == second[at] }
+  }
+
+  if count > 0 { none_apart(first, second, count - 1) }
+}
+
+// Two markers with no allowance are only too close if they have the same bytes.
+proof fn close_is_same(first: Marker, second: Marker) {
+  claim if are_too_close(first, second) and first.allowance + second.allowance == 0 {
+    first.bytes == second.bytes
+  }
+
+  if are_too_close(first, second) { none_apart(first.bytes, second.bytes, first.bytes.size) }
+}
