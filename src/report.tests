@@ -80,9 +80,9 @@ test "an offset has its own open bytes and flips, and a marker with an allowance
     end: 131_072,
   }
 
-  var census = Census.new(typical, markers.size), readings = Readings.new(markers.size)
+  var census = Census.new(typical, markers.size), readings = Readings.new(typical, markers.size)
   var out = List<u8>()
-  readings.add(typical, batch)
+  readings.add(batch)
   add_blocks(edit out, typical, markers, readings.by_sighting, census.add(batch))
   add_summary(edit out, markers, census.finish().1, readings.damaged)
   expect out.utf8_lossy() == """

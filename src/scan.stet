@@ -173,12 +173,21 @@ fn Stream.next(edit self) -> (Size, List<u8>)? fails ScanError {
 
 // The dump from its start, as far as its stretches have been joined.
 type Progress { so_far: Stretch, census: Census, readings: Readings, unwritten: List<u8> = [] }
+  claim @readings.searched == @census.searched and @readings.geometry == @census.geometry
+  claim @readings.first_block <= @census.returned.size
 
 // Whether the census has been given just the occurrences that start in the data that's been
 // searched.
 spec fn Progress.has_counted_all(self, job: Job) -> Bool {
   are_all_hits(@census.hits, job.finder.markers, @so_far.data, 0, @so_far.searched)
     and @so_far.taken == @so_far.searched
+    and @has_read_all(job)
+}
+
+// Whether each hit that the census has been given came with what the data has at its place.
+spec fn Progress.has_read_all(self, job: Job) -> Bool {
+  job.finder.are_readings(@readings.given, @census.hits, @so_far.data)
+    and (job.finder.is_exact() or @readings.hits == @census.hits)
 }
 
 spec fn Progress.is_right(self, job: Job) -> Bool {
@@ -192,7 +201,7 @@ fn Progress.new(job: Job) -> Progress {
   Progress {
     so_far: Stretch.new(),
     census: Census.new(job.geometry, job.markers.size),
-    readings: Readings.new(job.markers.size),
+    readings: Readings.new(job.geometry, job.markers.size),
   }
 }
 
@@ -224,10 +233,13 @@ fn Progress.count_hits(edit self, job: Job) {
       block => block_text(job.geometry, job.markers, @readings.by_sighting, block)
     )
 
-  @readings.forget_before(job.geometry, block_of(job.geometry, @census.searched))
+  // The readings of those blocks are still there.
+  claim @readings.first_block <= old @census.returned.size
+
+  @readings.forget_before(block_of(@census.geometry, @census.searched))
   batch = @so_far.take_batch()
   complete = @census.add(batch)
-  @readings.add(job.geometry, batch)
+  @readings.add(batch)
   report.add_blocks(edit @unwritten, job.geometry, job.markers, @readings.by_sighting, complete)
 }
 
@@ -239,7 +251,7 @@ fn Progress.flush(edit self) fails ScanError {
 fn Progress.count_the_rest(edit self, job: Job) {
   spec data = old @so_far.data
   claim if old @is_right(job) {
-    are_all_hits(@census.hits, job.finder.markers, data, 0, data.size)
+    are_all_hits(@census.hits, job.finder.markers, data, 0, data.size) and @has_read_all(job)
   }
 
   claim @census.searched == data.size

@@ -88,3 +88,9 @@ pub proof fn never_goes_back(geometry: Geometry, earlier: Int, later: Int) {
   require 0 <= earlier <= later
   claim raw_offset_of(geometry, earlier) <= raw_offset_of(geometry, later)
 }
+
+pub proof fn moves_on(geometry: Geometry, earlier: Int, later: Int) {
+  claim if 0 <= earlier < later {
+    raw_offset_of(geometry, earlier) < raw_offset_of(geometry, later)
+  }
+}
