@@ -159,6 +159,8 @@ pub fn parse(text: [u8]) -> List<Marker> fails InvalidList {
   for line in as_plain_text(text).split('\n') {
     invariant every earlier in markers { names.has(earlier.name) and patterns.has(earlier.bytes) }
     invariant every earlier in markers { earlier.allowance == 0 or with_allowance.has(earlier) }
+
+    // Each new marker is checked against all that it could be close to.
     invariant are_apart(markers)
 
     line_number += 1

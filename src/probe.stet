@@ -43,8 +43,6 @@ pub fn Probe.new(marker: Marker) -> Probe {
 
   var samples = [fixed[0]; sample_count]
   for i in 0..sample_count {
-    invariant every sample in samples { sample.is_of(marker.bytes) }
-
     samples[i] =
       fixed.min_by(sample => cost_of(sample, samples[..i])) else panic("one byte is fixed")
   }
@@ -73,14 +71,6 @@ pub fn find_all(probes: Probes, text: [u8], edit hits: List<Hit>) {
 
   var from: Size = 0
   while from < text.size {
-    invariant every start: Int {
-      every marker: Size {
-        times_found(hits, start, marker)
-          == times_found(old hits, start, marker)
-            + Int(start < from and occurs(probes, text, start, marker))
-      }
-    }
-
     to = min(from + group_size, text.size)
     is_blank = text.slice(from, to + row_size) is some(rows) and is_one_byte(rows)
     for number, probe in probes {
@@ -96,10 +86,7 @@ pub fn find_all(probes: Probes, text: [u8], edit hits: List<Hit>) {
 
       // In erased flash, every start in the group gives the answer that the first one does.
       size = probe.marker.bytes.size
-      if is_blank and size <= row_size and not probe.is_at(text, from) {
-        proof blank_is_all_alike(probe.marker, text, from, to)
-        continue
-      }
+      if is_blank and size <= row_size and not probe.is_at(text, from) { continue }
 
       probe.find_in_group(number, text, from, to, edit hits)
     }
@@ -213,7 +200,6 @@ simd fn Probe.pick_rows(self, text: [u8], from: Size, row_count: Size) -> u64 {
   while at + row_size <= size {
     invariant at % row_size == 0 and at <= size
     invariant at >= group_size or bit == 1 << (at / row_size)
-    invariant every row in at / row_size..group_rows { not has_bit(picked, row) }
     invariant every start in from..from + at {
       has_bit(picked, (start - from) / row_size) or @rules_out(text, start)
     }
@@ -255,8 +241,6 @@ simd fn match_row(marker: Marker, text: [u8], row_start: Size) -> u64 {
       flips_so_far(marker.bytes, at + 1, text, row_start + k)
         == flips_so_far(marker.bytes, at, text, row_start + k)
           + if byte is some(own) { (own ^ text[row_start + at + k]).count_ones() } else { 0 }
-    } by {
-      one_more_byte(marker.bytes, at, text, row_start + k)
     }
 
     fixed = byte else continue

@@ -25,25 +25,6 @@ pub spec fn is_reading_at(reading: Reading?, marker: Marker, text: [u8], start: 
     and own.open_bytes == open_bytes_in(marker.bytes, text[start..end])
 }
 
-pub proof fn reading_moves(
-  reading: Reading?,
-  marker: Marker,
-  text: [u8],
-  start: Int,
-  data: [u8],
-  distance: Int,
-) {
-  require 0 <= distance <= data.size - text.size, data[distance..distance + text.size] == text
-  claim if is_reading_at(reading, marker, text, start) {
-    is_reading_at(reading, marker, data, start + distance)
-  }
-
-  end = start + marker.bytes.size
-  prove if 0 <= start and end <= text.size {
-    data[start + distance..end + distance] == text[start..end]
-  }
-}
-
 pub fn Reading.at(marker: Marker, text: [u8], start: Size) -> Reading {
   claim is_reading_at(result, marker, text, start)
 

@@ -5,7 +5,7 @@ part proofs/stretch
 
 import ./geometry { Geometry, data_by_page, data_in, size_by_page, starts_any_page, strip_spare }
 import ./markers { Marker }
-import ./readings { Reading, is_reading_at, reading_moves }
+import ./readings { Reading }
 import ./search { Batch, Finder, Hit, are_all_hits, occurs, times_found }
 
 // Data offsets here count from the stretch's start.

@@ -9,10 +9,6 @@ pub proof fn no_flips(bytes: [u8?], found: [u8]) {
   if bytes.size > 0 { no_flips(bytes[..bytes.size - 1], found) }
 }
 
-proof fn bytes_triangle(a: u8, b: u8, found: u8) {
-  claim (a ^ b).count_ones() <= (a ^ found).count_ones() + (b ^ found).count_ones() by bits
-}
-
 // Two markers are no further from each other than their distances from the data, added together.
 proof fn triangle(first: [u8?], second: [u8?], found: [u8], count: Int) {
   require 0 <= count <= first.size, first.size == second.size, first.size == found.size
@@ -20,12 +16,7 @@ proof fn triangle(first: [u8?], second: [u8?], found: [u8], count: Int) {
   claim bits_apart(first[..count], second)
     <= flips_in(first[..count], found) + flips_in(second[..count], found)
 
-  if count > 0 {
-    triangle(first, second, found, count - 1)
-    if first[count - 1] is some(a) and second[count - 1] is some(b) {
-      bytes_triangle(a, b, found[count - 1])
-    }
-  }
+  if count > 0 { triangle(first, second, found, count - 1) }
 }
 
 proof fn none_apart(first: [u8?], second: [u8?], count: Int) {

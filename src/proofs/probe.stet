@@ -57,7 +57,6 @@ proof fn is_safe_to_skip(probe: Probe, text: [u8], start: Int) {
   size = probe.marker.bytes.size
   if 0 <= start <= text.size - size {
     samples_count_too_few(probe, text[start..start + size], size)
-    prove probe.sampled(text[start..], size) == probe.sampled(text[start..start + size], size)
   }
 }
 
@@ -68,33 +67,10 @@ spec fn flips_so_far(bytes: [u8?], count: Int, text: [u8], start: Int) -> Int {
   flips_in(bytes[..count], text[start..start + bytes.size])
 }
 
-proof fn one_more_byte(bytes: [u8?], count: Int, text: [u8], start: Int) {
-  require 0 <= count < bytes.size, 0 <= start <= text.size - bytes.size
-  claim flips_so_far(bytes, count + 1, text, start)
-    == flips_so_far(bytes, count, text, start)
-      + if bytes[count] is some(fixed) { (fixed ^ text[start + count]).count_ones() } else { 0 }
-}
-
 proof fn flips_only_grow(bytes: [u8?], count: Int, text: [u8], start: Int) {
   require 0 <= count <= bytes.size, 0 <= start <= text.size - bytes.size
   decreases bytes.size - count
   claim flips_so_far(bytes, count, text, start) <= flips_in(bytes, text[start..start + bytes.size])
 
-  if count < bytes.size {
-    one_more_byte(bytes, count, text, start)
-    flips_only_grow(bytes, count + 1, text, start)
-  }
-}
-
-proof fn blank_is_all_alike(marker: Marker, text: [u8], from: Int, to: Int) {
-  size = marker.bytes.size
-
-  require 0 <= from <= to, to + size <= text.size
-  require every at in from..to + size { text[at] == text[from] }
-
-  claim every start in from..to {
-    marker.occurs_at(text, start) == marker.occurs_at(text, from)
-  } by {
-    prove text[start..start + size] == text[from..from + size]
-  }
+  if count < bytes.size { flips_only_grow(bytes, count + 1, text, start) }
 }

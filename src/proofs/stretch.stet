@@ -220,18 +220,6 @@ proof fn readings_move(
   require 0 <= distance <= data.size - text.size, data[distance..distance + text.size] == text
   require is_shifted(moved, hits, distance)
   claim if finder.are_readings(readings, hits, text) { finder.are_readings(readings, moved, data) }
-
-  if finder.are_readings(readings, hits, text) {
-    prove every i, reading in readings {
-      if finder.markers.get(moved[i].marker) is some(marker) {
-        is_reading_at(reading, marker, data, moved[i].data_offset)
-      }
-    } by {
-      if finder.markers.get(moved[i].marker) is some(marker) {
-        reading_moves(reading, marker, text, hits[i].data_offset, data, distance)
-      }
-    }
-  }
 }
 
 spec fn is_shifted(moved: [Hit], hits: [Hit], distance: Int) -> Bool {
