@@ -31,6 +31,27 @@ Every block is listed. Under it is each marker that it holds, in the order of th
 | 2 | An option or the marker list is wrong, a file can't be read, or the dump's file changed during the scan. No totals are printed. |
 | 3 | The output couldn't be written. |
 
+## Counters and flipped bits
+In place of a byte, `??` is an open byte, which matches any data byte. A marker needs at least one byte that's fixed. A last word of `~1`, `~2` or `~3` allows that many flipped bits in all of its fixed bytes together:
+
+    $ printf 'header 48 44 52 31 ~1  # HDR1\nwear 5757 ????\n' > markers.txt
+    $ printf 'IDR1...WW1..2HDR..1.....' > dump.bin
+    $ out/census --data 4 --spare 2 --pages 2 --markers markers.txt dump.bin
+    block 0 at 0x0: 2 markers
+      header 1: 0x0~1
+      wear 1: 0x7=3132
+    block 1 at 0xc: 1 marker
+      header 1: 0xd
+    total: 3 markers in 2 blocks
+      header 2 (1 damaged)
+      wear 1
+
+After `=` come the data's bytes in the open places, in the dump's order, with a comma between separate runs. After `~` comes the number of flipped bits. A damaged occurrence is in every count like any other. The data has to have room for the whole marker, and the offset is its first byte's, even if that's open.
+
+Two markers of one length, with the same open places or with none, are refused if their fixed bytes differ in no more bits than their allowances added together, since one occurrence could count as both.
+
+**A short marker with an allowance also matches by chance.** In each GB of random data, four fixed bytes match about 8 times with `~1` and 1,300 times with `~3`, and three match 1,500 times with `~1`. Eight practically never do. Text that's like a marker matches far more often, and a marker that's within its allowance of all `ff` or all `00` matches all through blank flash.
+
 ## Speed
 These times are on four cores with AVX-512, for the 9 GB dump that bench/make_load.py writes, in the page cache. Only reading it takes 0.45 seconds.
 
@@ -39,10 +60,14 @@ These times are on four cores with AVX-512, for the 9 GB dump that bench/make_lo
 | 50, of 4 to 16 bytes | 0.6 s, or 1.1 s without AVX-512 | 4 MB |
 | 3,000, of 4 to 16 bytes | 1.2 s | 5 to 6 MB |
 | 55, with two that are under 4 bytes | 1.2 s | 4 MB |
+| 50, of 8 to 16 fixed bytes, then four open ones, with `~1` | 3.9 s, or 8.4 s without AVX-512 | 10 MB |
+| The same, with the open bytes anywhere | 3.4 s, or 7.8 s without AVX-512 | 6 MB |
 
-All cores read a file, but only one at a time can read a pipe or a device, which is slower. So is a list with markers of under 4 or over 256 bytes, with many that are alike, or with many whose parts are common in the dump.
+All cores read a file, but only one at a time can read a pipe or a device, which is slower. So is a list with exact markers of under 4 or over 256 bytes, with many that are alike, or with many whose parts are common in the dump.
 
-Memory doesn't grow with the dump, but it does with the length of the marker list and the occurrences in one block. A marker that matches at every byte, as `ff ff` does in erased flash, slows the scan to some 25 million occurrences a second, and takes about 90 MB. Markers of over 256 bytes take up to 1 KB of memory for each of their bytes, and a list with more than about 4 MB of them may be refused.
+Each marker with `??` or `~` is searched for by itself, and adds about 0.07 seconds on that dump, so 3,000 of them take some three minutes. They're slower if the dump is full of near misses: 50 phrases from the dump's own text took 7 seconds with `~1`, and 15 with `~3`.
+
+Memory doesn't grow with the dump, but it does with the length of the marker list and the occurrences in one block. A marker that matches at every byte, as `ff ff` does in erased flash, slows the scan to some 25 million occurrences a second, and takes about 90 MB. For `ff ??` that's 7 million and 230 MB, and each further open byte takes more. Exact markers of over 256 bytes take up to 1 KB of memory for each of their bytes, and a list with more than about 4 MB of them may be refused.
 
 ## What's proved
 Each part below is proved by itself. The code that connects them is only tested, so no one proof goes from the dump to the printed census. The proofs are about the answers that the code gives, and not that it always gives one. An offset that's too large to hold, which takes a dump of over 2^56 bytes, would stop the tool instead.
@@ -52,19 +77,20 @@ Each part below is proved by itself. The code that connects them is only tested,
 - Both conversions, and the code that cuts out the spare bytes, give the same answers as the byte-by-byte walks in src/walk.stet.
 
 **The search**
-- In a piece of the dump, and in pieces that are joined in order, it finds each occurrence in the data exactly once, with its own marker and data offset, and finds nothing else. So a marker that crosses a spare area or the edge of a piece is found, and spare bytes never help to make one. That holds whether pages are stripped or searched where they lie, and covers the vector filters and the skipping of blank flash.
-- **The proof stops at the automaton,** which takes the markers of under 4 or over 256 bytes, and those that are too alike, which can be the whole list. If a list has any, the proof supposes that the automaton finds just their occurrences, and that's only tested. So is the choice of which markers it takes.
-- No two markers in a list have the same name or the same bytes.
+- In a piece of the dump, and in pieces that are joined in order, it finds each occurrence in the data exactly once, with its own marker and data offset, and finds nothing else. An occurrence is any place where the data has room for the marker and is within its allowance. So a marker that crosses a spare area or the edge of a piece is found, and spare bytes never help to make one. That holds whether pages are stripped or searched where they lie, and covers the vector filters and the skipping of blank flash.
+- **The proof stops at the automaton,** which takes the exact markers of under 4 or over 256 bytes, and those that are too alike, which can be all of them. It never takes one with `??` or `~`. If a list has any, the proof supposes that the automaton finds just their occurrences, and that's only tested. So is the choice of which markers it takes.
+- The open bytes and the number of flipped bits that come with each occurrence are those of the data at that place, so they never come from spare bytes.
+- No two markers in a list have the same name or the same bytes. Whatever the data, no place in it counts as two markers that have the same length and the same open places.
 
 **Sharing the work**
 - A file's pieces are dealt to the cores once each, from first to last. Their results are collected once each in that order, and the core that prints isn't told to stop until it has them all.
 - If the file doesn't change meanwhile, each of those pieces that's searched has the file's bytes at that piece's own place.
 
 **The census and its text**
-- The census is given just the occurrences that the search found. Each is listed once, with its own marker and its own raw offset.
+- The census is given just the occurrences that the search found. Each is listed once, with its own marker and its own raw offset. Its own open bytes and flipped bits are kept under that marker and offset until its block has been printed.
 - The blocks are numbered from 0 with no gaps. A block's offsets are in order, and each is one of that block's own data bytes.
-- Each marker's total is the number of its own occurrences. The blocks' counts add up to the total, and so do the markers' totals.
-- The text that's made for a block, and for the totals, is just what src/wording.stet says. Each offset is on its own marker's line, and its hex digits read back as that offset.
+- Each marker's total is the number of its own occurrences, and its damaged total is the number of those with a flipped bit. The blocks' counts add up to the total, and so do the markers' totals.
+- The text that's made for a block, and for the totals, is just what src/wording.stet says. Each offset is on its own marker's line, its hex digits read back as that offset, and it's followed by the open bytes and flipped bits that are kept for it.
 
 ## What's checked as it runs
 - The census gets the occurrences in order, a searched piece has kept the bytes that it shares with the one before it, and no piece's result is handed in twice. If one of those failed, the tool would stop.
@@ -74,6 +100,6 @@ Each part below is proved by itself. The code that connects them is only tested,
 ## What's only tested
 - The automaton. Tests compare it with a plain search.
 - The code in src/scan.stet and src/main.stet that connects the proved parts: the number and sizes of a file's pieces, passing their results between cores and on to the census, waking a core that waits, reading a pipe, a device or a small file and keeping its pieces in order, noticing that a file has changed, ending the scan with its last block and its totals, writing the text out, and the exit codes.
-- That the options and the marker list are read as they're written.
+- That the options and the marker list are read as they're written, that markers are only refused as too close when they are, and which marker the message names.
 
-Tests compare the whole output with a slow model's on generated dumps, both in pieces of a few bytes and in pages of a real size, and run the cores in different orders, with failing reads, and with the dump changed before each read. Scripts run the built tool on dumps that are dense with markers, on ones that shrink or are overwritten as they're read, and on one of 8.9 GB. Speed and memory are measured by hand.
+Tests compare the whole output with a slow model's on generated dumps and markers, with and without `??` and `~`, both in pieces of a few bytes and in pages of a real size, and run the cores in different orders, with failing reads, and with the dump changed before each read. Scripts run the built tool on dumps that are dense with markers, on ones that shrink or are overwritten as they're read, and on two of 8.9 GB, one of them with counters and flipped bits. Speed and memory are measured by hand.
