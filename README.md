@@ -61,7 +61,7 @@ These times are on four cores with AVX-512, for the 9 GB dump that bench/make_lo
 | 3,000, of 4 to 16 bytes | 1.2 s | 5 to 6 MB |
 | 55, with two that are under 4 bytes | 1.2 s | 4 MB |
 | 50, of 8 to 16 fixed bytes, then four open ones, with `~1` | 3.9 s, or 8.4 s without AVX-512 | 10 MB |
-| The same, with the open bytes anywhere | 3.4 s, or 7.8 s without AVX-512 | 6 MB |
+| The same with the open bytes anywhere, and no occurrences | 3.4 s, or 7.8 s without AVX-512 | 6 MB |
 
 All cores read a file, but only one at a time can read a pipe or a device, which is slower. So is a list with exact markers of under 4 or over 256 bytes, with many that are alike, or with many whose parts are common in the dump.
 

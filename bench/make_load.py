@@ -6,7 +6,7 @@
 # The default number of blocks makes 9 GB. `few` has 50 markers and `many` has 3,000. `awkward` adds
 # to `few` some that are very short, or are found in the text or in erased blocks. `counters` has 50
 # markers of 8 to 16 fixed bytes, each with four open bytes after them and ~1, and `scattered` has the
-# open bytes anywhere.
+# open bytes anywhere, so that its markers are searched for but not found.
 import os
 import random
 import sys
