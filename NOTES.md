@@ -1,10 +1,10 @@
 # Notes
 
 ## Open questions about the spec
-None.
+- Where does a marker end if its last byte is a page's last data byte? The ticket for `--ends` says "just past the marker's last byte", which would be the first spare byte. But SPEC.md and rule 1 say that no reported offset is in a spare area, and the record doesn't go on there. So the end is the next page's first byte. None of the ticket's cases has such a marker. If you want the spare byte, rule 1 and SPEC.md need an exception for ends.
 
 ## Rules that must always hold
-1. An offset that I'm given never points into a spare area.
+1. An offset that I'm given, whether a start or an end, never points into a spare area.
 2. A data offset that's converted to a raw offset and back is unchanged, and a later data offset has a later raw offset.
 3. Every place that's within a marker's allowance is listed exactly once for that marker, and no other place is, wherever the flipped bits and the spare areas fall. Spare bytes never help to make an occurrence.
 4. Every occurrence is listed under the block where it starts, and every block is listed once, in order.
@@ -12,6 +12,8 @@ None.
 6. The dump is read once, from start to end, is never changed, and needn't fit in memory.
 7. The bytes and the number of flipped bits that I'm shown are those of the dump's data at that occurrence, and never come from spare bytes.
 8. No occurrence is counted as two markers that have the same length and the same open places.
+9. Each end is that of its own occurrence, however many spare areas the marker straddles, and is later than its start.
+10. Taking the ends out of the census leaves exactly what I get without `--ends`.
 
 ## Other rules
 **The dump**
@@ -37,5 +39,7 @@ None.
 - An occurrence with any flipped bit is damaged, and is in every count like any other.
 
 **The report**
-- If the marker has open bytes, an offset is followed by `=` and the data's bytes in those places, in lowercase hex, with a comma between separate runs. A damaged occurrence then has `~` and its number of flipped bits.
+- With `--ends` or `-e`, each occurrence's offset is followed by `..` and its end, in lowercase hex with `0x`. The end is the raw offset just past the marker's last byte, even an open one. If a spare area starts there, it's the offset just past that spare area.
+- An end may be in a later block, or past the dump's last byte, even if the dump is cut short before the spare area that the end skips.
+- If the marker has open bytes, the offset and any end are followed by `=` and the data's bytes in those places, in lowercase hex, with a comma between separate runs. A damaged occurrence then has `~` and its number of flipped bits.
 - The total of a marker with an allowance also says how many of its occurrences were damaged, even if none.
