@@ -31,6 +31,12 @@ pub spec fn raw_offset_of(geometry: Geometry, data_offset: Int) -> Int {
   page * (geometry.data_size + geometry.spare_size) + column
 }
 
+// Where the data goes on, after `size` of its bytes from a raw offset.
+pub spec fn raw_end_of(geometry: Geometry, start: Int, size: Int) -> Int {
+  page_size = geometry.data_size + geometry.spare_size
+  raw_offset_of(geometry, start / page_size * geometry.data_size + start % page_size + size)
+}
+
 // The data bytes in a piece of the dump, which starts at `raw_offset`.
 pub spec fn data_in(geometry: Geometry, raw_offset: Int, piece: [u8]) -> [u8] {
   last = piece.last() else return []
@@ -72,6 +78,16 @@ pub fn to_data(geometry: Geometry, raw_offset: Int) -> Int? {
   column = raw_offset % page_size
   if column >= geometry.data_size { return none }
   raw_offset / page_size * geometry.data_size + column
+}
+
+// Returns the raw offset of the data byte that follows `size` of them from the raw offset `start`.
+// If they end with a page's data, that's in the next page, and not in the spare area.
+pub fn end_of(geometry: Geometry, start: Int, size: Size) -> Int {
+  claim result == raw_end_of(geometry, start, size)
+  claim not is_spare(geometry, result) and result >= start + size
+
+  data_offset = to_data(geometry, start) else panic("an occurrence starts at a data byte")
+  to_raw(geometry, data_offset + size)
 }
 
 // Returns the number of the block that holds a data byte.

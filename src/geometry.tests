@@ -19,6 +19,13 @@ test "offsets far past four gigabytes" {
   expect to_data(typical, pages * 2112) == pages * 2048
 }
 
+test "an end skips each spare area that's in the way, even one just after the last byte" {
+  expect List.filled_by(7, i => end_of(tiny, 1, i + 1)) == [2, 5, 6, 7, 10, 11, 12]
+  expect end_of(Geometry { ..tiny, spare_size: 0 }, 1, 2) == 3
+  expect end_of(typical, 0x7fc, 8) == 0x844 and end_of(typical, 0x103a, 8) == 0x1082
+  expect end_of(typical, (2112 << 30) + 2040, 8) == (2112 << 30) + 2112
+}
+
 test "a dump that's cut anywhere is stripped to the same data" {
   dump = "abc--def--ghi--j"
   cut = each(0..dump.size + 1)
