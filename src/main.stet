@@ -1,4 +1,4 @@
-// census --data N --spare N --pages N --markers FILE DUMP
+// census --data N --spare N --pages N --markers FILE [--ends] DUMP
 import cli
 import io
 import system
@@ -15,6 +15,7 @@ data Options {
   spare_size: Size,           // the spare bytes that follow them
   pages_per_block: Positive,  // the pages in a block
   markers: cli.File,          // the marker list, with lines such as "header 42 4c 4b 48"
+  shows_ends: Bool,           // show where the data goes on after each marker, as in 0x7fc..0x844
 }
 
 Options is cli.Cli {
@@ -22,7 +23,8 @@ Options is cli.Cli {
   data_size as "-d --data N",
   spare_size as "-s --spare N",
   pages_per_block as "-p --pages N",
-  markers as "-m --markers FILE"
+  markers as "-m --markers FILE",
+  shows_ends as "-e --ends"
 }
 
 // The ways that a run can fail. Each one holds the message for the user.
@@ -42,7 +44,8 @@ fn prepare(options: Options) -> Job fails Failure {
     pages_per_block: options.pages_per_block,
   }
 
-  Job { geometry, markers: listed, finder, piece_size: scan.piece_size_for(geometry, finder) }
+  piece_size = scan.piece_size_for(geometry, finder)
+  Job { geometry, markers: listed, finder, piece_size, shows_ends: options.shows_ends }
 }
 
 fn run(options: Options) fails Failure {

@@ -229,3 +229,126 @@ test "a list is refused if two markers are too close, or one has no fixed byte" 
   expect census_of("-d 4 -s 2 -p 2", list, "TAG1xxa...xx")
     == CommandResult { exit_code: 2, stderr: "census: list: line 2: {message}\n" }
 }
+
+test "an end skips the spare area that its marker straddles" with scenarios {
+  list = "header 48 44 52\nwear 5757\n"
+  result = census_of("--ends -d 4 -s 2 -p 2", list, "HDRH..DR....WW..........")
+  expect result.exit_code == 0 and result.stdout == """
+    block 0 at 0x0: 2 markers
+      header 2: 0x0..0x3 0x3..0x8
+    block 1 at 0xc: 1 marker
+      wear 1: 0xc..0xe
+    total: 3 markers in 2 blocks
+      header 2
+      wear 1
+
+    """
+}
+
+test "an end comes before open bytes and flips, and only with the option" with scenarios {
+  list = "header 48445231 ~1\nwear 5757 ????\n"
+  input = "IDR1.WxxW12...xx.HDR1.xx......xx"
+  result = census_of("-e -d 6 -s 2 -p 2", list, input)
+  expect result.exit_code == 0 and result.stdout == """
+    block 0 at 0x0: 2 markers
+      header 1: 0x0..0x4~1
+      wear 1: 0x5..0xb=3132
+    block 1 at 0x10: 1 marker
+      header 1: 0x11..0x15
+    total: 3 markers in 2 blocks
+      header 2 (1 damaged)
+      wear 1
+
+    """
+
+  plain = census_of("-d 6 -s 2 -p 2", list, input)
+  expect plain.exit_code == 0 and plain.stdout == """
+    block 0 at 0x0: 2 markers
+      header 1: 0x0~1
+      wear 1: 0x5=3132
+    block 1 at 0x10: 1 marker
+      header 1: 0x11
+    total: 3 markers in 2 blocks
+      header 2 (1 damaged)
+      wear 1
+
+    """
+}
+
+test "an end may be several spare areas on, in a later block" with scenarios {
+  list = "long 4c4f4e474d41524b\n"
+  result = census_of("--ends -d 3 -s 2 -p 2", list, "..LxxONGxxMARxxK..xx")
+  expect result.exit_code == 0 and result.stdout == """
+    block 0 at 0x0: 1 marker
+      long 1: 0x2..0x10
+    block 1 at 0xa: 0 markers
+    total: 1 marker in 2 blocks
+      long 1
+
+    """
+}
+
+test "occurrences that overlap each have their own end" with scenarios {
+  list = "pair 4141\none 42\ntriple 414141\n"
+  result = census_of("--ends -d 8 -s 3 -p 1", list, "AAAB...AxxxAB......xxx")
+  expect result.exit_code == 0 and result.stdout == """
+    block 0 at 0x0: 5 markers
+      pair 3: 0x0..0x2 0x1..0x3 0x7..0xc
+      one 1: 0x3..0x4
+      triple 1: 0x0..0x3
+    block 1 at 0xb: 1 marker
+      one 1: 0xc..0xd
+    total: 6 markers in 2 blocks
+      pair 3
+      one 2
+      triple 1
+
+    """
+}
+
+test "an end counts open bytes, and may be past the dump's last byte" with scenarios {
+  list = "seq ?? 5351 ?? ~1\n"
+  result = census_of("-e -d 5 -s 1 -p 2", list, "..7SQx8..9RxQ0")
+  expect result.exit_code == 1 and result.stdout == """
+    block 0 at 0x0: 2 markers
+      seq 2: 0x2..0x7=37,38 0x9..0xe=39,30~1
+    block 1 at 0xc: 0 markers
+    total: 2 markers in 2 blocks
+      seq 2 (1 damaged)
+
+    """
+}
+
+// The last marker ends with the last page's data, and the dump may stop before that page's spare
+// area.
+test "a marker that ends with a page's data ends at the next page, not in the spare area"
+    with scenarios {
+  size = each(22, 24)
+  list = "header 48 44 52\nwear 57 ??\n"
+  result = census_of("-e -d 4 -s 2 -p 2", list, ".HDRxx..W1xx....xx.HDRxx"[..size])
+  expect result.exit_code == Int(size < 24) and result.stdout == """
+    block 0 at 0x0: 2 markers
+      header 1: 0x1..0x6
+      wear 1: 0x8..0xc=31
+    block 1 at 0xc: 1 marker
+      header 1: 0x13..0x18
+    total: 3 markers in 2 blocks
+      header 2
+      wear 1
+
+    """
+}
+
+test "an end doesn't overflow with the largest spare area" with scenarios {
+  huge = 1 << 56
+  result = census_of("-e -d 3 -s {huge} -p {huge}", "header 48 44 52\n", "HDR")
+  expect result.exit_code == 1 and result.stdout.contains("  header 1: 0x0..0x100000000000003\n")
+}
+
+test "the help mentions --ends, which takes no value" with scenarios {
+  with_tool(() => {
+    expect run_command("--help").stdout.contains("-e, --ends")
+    result = run_command("{small} --ends=1 dump")
+    expect result.exit_code == 2 and result.stdout == ""
+  })
+}

@@ -2,12 +2,12 @@
 part proofs/report
 
 import ./census { Block, Sighting, Totals, is_in_order }
-import ./geometry { Geometry, block_start }
+import ./geometry { Geometry, block_start, end_of }
 import ./markers { Marker }
 import ./readings { BySighting, Reading }
 import ./wording {
-  block_text, counted, damaged_text, open_text, reading_text, hex_digit, in_hex, marker_line,
-  marker_lines, offset_text, offsets_text, sightings_of, summary_text, total_lines,
+  block_text, counted, damaged_text, end_text, open_text, reading_text, hex_digit, in_hex,
+  marker_line, marker_lines, offset_text, offsets_text, sightings_of, summary_text, total_lines,
 }
 
 // Adds a heading for each block, and under it a line for each marker that it holds, in the order of
@@ -15,17 +15,21 @@ import ./wording {
 pub fn add_blocks(
   edit out: List<u8>,
   geometry: Geometry,
+  shows_ends: Bool,
   markers: [Marker],
   readings: BySighting,
   take complete: List<Block>,
 ) {
   proved require every block in complete { is_in_order(block.sightings) }
-  claim out == old out + complete.flat_map(block => block_text(geometry, markers, readings, block))
+  claim out
+    == old out
+      + complete.flat_map(block => block_text(geometry, shows_ends, markers, readings, block))
 
   for i, edit block in complete {
     invariant out
-      == old out
-        + (old complete)[..i].flat_map(done => block_text(geometry, markers, readings, done))
+      == old out + (old complete)[..i].flat_map(
+        done => block_text(geometry, shows_ends, markers, readings, done)
+      )
 
     spec (earlier, unsorted) = (out, block)
     out.extend("block ")
@@ -38,26 +42,32 @@ pub fn add_blocks(
 
     // The sort is stable, so each marker's offsets stay in order.
     block.sightings.sort_by_int(sighting => sighting.marker)
-    proof same_lines(markers, readings, block.sightings, unsorted.sightings, markers.size)
-    add_sightings(edit out, markers, readings, block.sightings)
-    prove out == earlier + block_text(geometry, markers, readings, unsorted)
+    proof same_lines(
+      geometry, shows_ends, markers, readings, block.sightings, unsorted.sightings, markers.size,
+    )
+    add_sightings(edit out, geometry, shows_ends, markers, readings, block.sightings)
+    prove out == earlier + block_text(geometry, shows_ends, markers, readings, unsorted)
   }
 }
 
 fn add_sightings(
   edit out: List<u8>,
+  geometry: Geometry,
+  shows_ends: Bool,
   markers: [Marker],
   readings: BySighting,
   sightings: [Sighting],
 ) {
   proved require sightings.sorted((a, b) => a.marker < b.marker)
-  claim out == old out + marker_lines(markers, readings, sightings, markers.size)
+  claim out
+    == old out + marker_lines(geometry, shows_ends, markers, readings, sightings, markers.size)
 
   var start: Size = 0
   spec var next = 0  // The first marker that hasn't had its turn.
   while start < sightings.size {
     invariant every i, sighting in sightings { (i < start) == (sighting.marker < next) }
-    invariant out == old out + marker_lines(markers, readings, sightings, next)
+    invariant out
+      == old out + marker_lines(geometry, shows_ends, markers, readings, sightings, next)
 
     marker = sightings[start].marker
     var end = start + 1
@@ -68,29 +78,44 @@ fn add_sightings(
     out.push(' ')
     out.extend_number(end - start, 10)
     out.push(':')
-    add_offsets(edit out, markers[marker], readings, sightings[start..end])
+    add_offsets(edit out, geometry, shows_ends, markers[marker], readings, sightings[start..end])
     out.push('\n')
-    proof no_lines(markers, readings, sightings, next, marker)
+    proof no_lines(geometry, shows_ends, markers, readings, sightings, next, marker)
     proof run_of_marker(sightings, marker, start, end)
     spec next = marker + 1
     start = end
   }
 
-  proof no_lines(markers, readings, sightings, next, markers.size)
+  proof no_lines(geometry, shows_ends, markers, readings, sightings, next, markers.size)
 }
 
-inline fn add_offsets(edit out: List<u8>, marker: Marker, readings: BySighting, own: [Sighting]) {
-  claim out == old out + offsets_text(marker, readings, own)
+inline fn add_offsets(
+  edit out: List<u8>,
+  geometry: Geometry,
+  shows_ends: Bool,
+  marker: Marker,
+  readings: BySighting,
+  own: [Sighting],
+) {
+  claim out == old out + offsets_text(geometry, shows_ends, marker, readings, own)
 
-  if readings.is_empty() {
+  if readings.is_empty() and not shows_ends {
     for sighting in own { add_offset(edit out, sighting.raw_offset) }
     return
   }
 
   for sighting in own {
     add_offset(edit out, sighting.raw_offset)
+    if shows_ends { add_end(edit out, geometry, marker, sighting.raw_offset) }
     if readings.get(sighting) is some(reading) { add_reading(edit out, marker, reading) }
   }
+}
+
+fn add_end(edit out: List<u8>, geometry: Geometry, marker: Marker, start: Int) {
+  claim out == old out + end_text(geometry, marker, start)
+
+  out.extend("..0x")
+  add_hex(edit out, end_of(geometry, start, marker.bytes.size))
 }
 
 fn add_reading(edit out: List<u8>, marker: Marker, reading: Reading) {
@@ -135,17 +160,22 @@ pub fn add_summary(edit out: List<u8>, markers: [Marker], totals: Totals, damage
   }
 }
 
-// Adds a space and the offset in hex. It writes 16 digits, with the real ones first, and then drops
-// the rest.
 inline fn add_offset(edit out: List<u8>, raw_offset: Int) {
   claim raw_offset >= 0 and out == old out + offset_text(raw_offset)
 
+  out.extend(" 0x")
+  add_hex(edit out, raw_offset)
+}
+
+// It writes 16 digits, with the real ones first, and then drops the rest.
+inline fn add_hex(edit out: List<u8>, raw_offset: Int) {
+  claim raw_offset >= 0 and out == old out + in_hex(raw_offset)
+
   digit_count = (u64(raw_offset) | 1).bit_width().ceil_div(4)
   digits = u64(raw_offset) << (64 - 4 * digit_count)
-  out.extend(" 0x")
   out.put_be64(hex_digits(u32(digits >> 32)))
   out.put_be64(hex_digits(u32.wrap(digits)))
-  spec written = out[old out.size + 3..]
+  spec written = out[old out.size..]
   proof eight_bytes(hex_digits(u32(digits >> 32)))
   proof eight_bytes(hex_digits(u32.wrap(digits)))
   prove every i in 0..16 { written[i] == hex_digit(nibble(digits, 15 - i)) } by {

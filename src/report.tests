@@ -8,7 +8,7 @@ const listed: List<Marker> = ["header", "bad", "wear"].map(name => Marker.exact(
 
 fn blocks(geometry: Geometry, markers: [Marker], take complete: List<Block>) -> Text {
   var out = List<u8>()
-  add_blocks(edit out, geometry, markers, Map(), complete)
+  add_blocks(edit out, geometry, false, markers, Map(), complete)
   out.utf8_lossy()
 }
 
@@ -83,7 +83,7 @@ test "an offset has its own open bytes and flips, and a marker with an allowance
   var census = Census.new(typical, markers.size), readings = Readings.new(typical, markers.size)
   var out = List<u8>()
   readings.add(batch)
-  add_blocks(edit out, typical, markers, readings.by_sighting, census.add(batch))
+  add_blocks(edit out, typical, false, markers, readings.by_sighting, census.add(batch))
   add_summary(edit out, markers, census.finish().1, readings.damaged)
   expect out.utf8_lossy() == """
     block 0 at 0x0: 5 markers

@@ -13,7 +13,13 @@ import ./search { Finder, are_all_hits }
 import ./stretch { Stretch }
 import ./wording { block_text }
 
-pub data Job { geometry: Geometry, markers: List<Marker>, finder: Finder, piece_size: Positive }
+pub data Job {
+  geometry: Geometry,
+  markers: List<Marker>,
+  finder: Finder,
+  piece_size: Positive,
+  shows_ends: Bool,
+}
 
 pub type ScanError = read_failed(io.Error) | write_failed(io.Error)
 
@@ -230,7 +236,7 @@ fn Progress.count_hits(edit self, job: Job) {
   // The text for each block is added once, as the census hands it over.
   claim @unwritten
     == old @unwritten + @census.returned[old @census.returned.size..].flat_map(
-      block => block_text(job.geometry, job.markers, @readings.by_sighting, block)
+      block => block_text(job.geometry, job.shows_ends, job.markers, @readings.by_sighting, block)
     )
 
   // The readings of those blocks are still there.
@@ -240,7 +246,14 @@ fn Progress.count_hits(edit self, job: Job) {
   batch = @so_far.take_batch()
   complete = @census.add(batch)
   @readings.add(batch)
-  report.add_blocks(edit @unwritten, job.geometry, job.markers, @readings.by_sighting, complete)
+  report.add_blocks(
+    edit @unwritten,
+    job.geometry,
+    job.shows_ends,
+    job.markers,
+    @readings.by_sighting,
+    complete,
+  )
 }
 
 fn Progress.flush(edit self) fails ScanError {
@@ -263,7 +276,14 @@ fn Progress.count_the_rest(edit self, job: Job) {
 fn Progress.finish(take self, job: Job) fails ScanError {
   @count_the_rest(job)
   (last_blocks, totals) = @census.finish()
-  report.add_blocks(edit @unwritten, job.geometry, job.markers, @readings.by_sighting, last_blocks)
+  report.add_blocks(
+    edit @unwritten,
+    job.geometry,
+    job.shows_ends,
+    job.markers,
+    @readings.by_sighting,
+    last_blocks,
+  )
   report.add_summary(edit @unwritten, job.markers, totals, @readings.damaged)
   print(@unwritten)
 }

@@ -20,6 +20,7 @@ fn scan_in_small_pieces() -> u8 {
     markers: listed,
     finder: Finder.compile(listed) else panic("a few short markers fit"),
     piece_size: numbers[3],
+    shows_ends: false,
   }
 
   path: Path? = if arguments.size > 4 { "dump" } else { none }

@@ -1,11 +1,12 @@
 // What the report has to say, written plainly for report.stet's claims. The tool never runs these.
 import ./census { Block, Sighting, Totals }
-import ./geometry { Geometry }
+import ./geometry { Geometry, raw_end_of }
 import ./markers { Marker }
 import ./readings { BySighting, Reading }
 
 pub spec fn block_text(
   geometry: Geometry,
+  shows_ends: Bool,
   markers: [Marker],
   readings: BySighting,
   block: Block,
@@ -18,40 +19,60 @@ pub spec fn block_text(
     + ": "
     + counted(block.sightings.size, "marker")
     + "\n"
-    + marker_lines(markers, readings, block.sightings, markers.size)
+    + marker_lines(geometry, shows_ends, markers, readings, block.sightings, markers.size)
 }
 
 // The lines for the first `count` markers in the list.
 pub spec fn marker_lines(
+  geometry: Geometry,
+  shows_ends: Bool,
   markers: [Marker],
   readings: BySighting,
   sightings: [Sighting],
   count: Int,
 ) -> [u8] {
   listed = markers.get(count - 1) else return []
-  marker_lines(markers, readings, sightings, count - 1)
-    + marker_line(listed, readings, sightings_of(sightings, count - 1))
+  marker_lines(geometry, shows_ends, markers, readings, sightings, count - 1)
+    + marker_line(geometry, shows_ends, listed, readings, sightings_of(sightings, count - 1))
 }
 
 pub spec fn sightings_of(sightings: [Sighting], marker: Int) -> [Sighting] {
   sightings.filter(sighting => sighting.marker == marker)
 }
 
-pub spec fn marker_line(marker: Marker, readings: BySighting, own: [Sighting]) -> [u8] {
+pub spec fn marker_line(
+  geometry: Geometry,
+  shows_ends: Bool,
+  marker: Marker,
+  readings: BySighting,
+  own: [Sighting],
+) -> [u8] {
   if own.is_empty() { return [] }
   "  "
     + marker.name
     + " "
     + signed_decimal(own.size)
     + ":"
-    + offsets_text(marker, readings, own)
+    + offsets_text(geometry, shows_ends, marker, readings, own)
     + "\n"
 }
 
-pub spec fn offsets_text(marker: Marker, readings: BySighting, own: [Sighting]) -> [u8] {
+pub spec fn offsets_text(
+  geometry: Geometry,
+  shows_ends: Bool,
+  marker: Marker,
+  readings: BySighting,
+  own: [Sighting],
+) -> [u8] {
   own.flat_map(
-    sighting => offset_text(sighting.raw_offset) + reading_text(marker, readings.get(sighting))
+    sighting => offset_text(sighting.raw_offset)
+      + (if shows_ends { end_text(geometry, marker, sighting.raw_offset) } else { [] })
+      + reading_text(marker, readings.get(sighting))
   )
+}
+
+pub spec fn end_text(geometry: Geometry, marker: Marker, start: Int) -> [u8] {
+  "..0x" + in_hex(raw_end_of(geometry, start, marker.bytes.size))
 }
 
 pub spec fn reading_text(marker: Marker, reading: Reading?) -> [u8] {

@@ -64,6 +64,8 @@ proof fn sort_keeps_sightings(sorted: [Sighting], unsorted: [Sighting], marker: 
 }
 
 proof fn same_lines(
+  geometry: Geometry,
+  shows_ends: Bool,
   markers: [Marker],
   readings: BySighting,
   sorted: [Sighting],
@@ -71,16 +73,18 @@ proof fn same_lines(
   count: Int,
 ) {
   require keeps_ties(sorted, unsorted, (a, b) => a.marker < b.marker), is_in_order(unsorted)
-  claim marker_lines(markers, readings, sorted, count)
-    == marker_lines(markers, readings, unsorted, count)
+  claim marker_lines(geometry, shows_ends, markers, readings, sorted, count)
+    == marker_lines(geometry, shows_ends, markers, readings, unsorted, count)
 
   if count > 0 {
-    same_lines(markers, readings, sorted, unsorted, count - 1)
+    same_lines(geometry, shows_ends, markers, readings, sorted, unsorted, count - 1)
     sort_keeps_sightings(sorted, unsorted, count - 1)
   }
 }
 
 proof fn no_lines(
+  geometry: Geometry,
+  shows_ends: Bool,
   markers: [Marker],
   readings: BySighting,
   sightings: [Sighting],
@@ -90,10 +94,12 @@ proof fn no_lines(
   require 0 <= from <= to <= markers.size,
     every sighting in sightings { not (from <= sighting.marker < to) }
   decreases to - from
-  claim marker_lines(markers, readings, sightings, to)
-    == marker_lines(markers, readings, sightings, from)
+  claim marker_lines(geometry, shows_ends, markers, readings, sightings, to)
+    == marker_lines(geometry, shows_ends, markers, readings, sightings, from)
 
-  if from < to { no_lines(markers, readings, sightings, from, to - 1) }
+  if from < to {
+    no_lines(geometry, shows_ends, markers, readings, sightings, from, to - 1)
+  }
 }
 
 proof fn run_of_marker(sightings: [Sighting], marker: Int, start: Int, end: Int) {
