@@ -99,6 +99,10 @@ test "the command matches the model" (
     result = run_command(arguments, input: input)
     expect result.stdout == model.expected_census(layout.geometry(), listed, input)
     expect result.exit_code == if is_whole { 0 } else { 1 }
+
+    with_ends = model.expected_census(layout.geometry(), listed, input, shows_ends: true)
+    expect run_command("--ends {arguments}", input: input)
+      == CommandResult { ..result, stdout: with_ends }
   })
 }
 

@@ -59,7 +59,12 @@ pub fn marker_list(markers: [Marker]) -> Text {
   list
 }
 
-pub fn expected_census(geometry: Geometry, markers: [Marker], dump: [u8]) -> Text {
+pub fn expected_census(
+  geometry: Geometry,
+  markers: [Marker],
+  dump: [u8],
+  shows_ends: Bool = false,
+) -> Text {
   block_size = (geometry.data_size + geometry.spare_size) * geometry.pages_per_block
   var out = "", block_count = 0
   var totals = List.filled(markers.size, 0), damaged = List.filled(markers.size, 0)
@@ -72,7 +77,13 @@ pub fn expected_census(geometry: Geometry, markers: [Marker], dump: [u8]) -> Tex
         flipped = flips(marker, found)
         if flipped > marker.allowance { continue }
         damage = if flipped > 0 { "~{flipped}" } else { "" }
-        offsets.push("0x{at.to_radix(16, 1)}{open_bytes(marker, found)}{damage}")
+        end = if shows_ends {
+          "..0x{walk_past(geometry, at, found.size).to_radix(16, 1)}"
+        } else {
+          ""
+        }
+
+        offsets.push("0x{at.to_radix(16, 1)}{end}{open_bytes(marker, found)}{damage}")
         if flipped > 0 { damaged[i] += 1 }
       }
 
@@ -109,6 +120,17 @@ fn data_at(geometry: Geometry, dump: [u8], start: Int, size: Size) -> List<u8>? 
   }
 
   found
+}
+
+// Steps past this many data bytes, and never stops in a spare area.
+fn walk_past(geometry: Geometry, start: Int, size: Size) -> Int {
+  var at = start
+  for _ in 0..size {
+    at += 1
+    while is_spare(geometry, at) { at += 1 }
+  }
+
+  at
 }
 
 fn flips(marker: Marker, found: [u8]) -> Int {

@@ -6,7 +6,8 @@ import ./model { Layout, Letter, OneToFive, Pattern }
 import ./samples { Alphabet }
 
 // A real piece is far larger than a generated dump, so this is a main with smaller pieces. Its
-// arguments are the geometry, the size of a piece, and the dump unless that's on standard input.
+// arguments are the geometry, the size of a piece, -e for ends, and the dump unless that's on
+// standard input.
 fn scan_in_small_pieces() -> u8 {
   arguments = Env.args()
   numbers = arguments[..4].map(argument => argument.to_int() else panic("it's a number"))
@@ -20,10 +21,10 @@ fn scan_in_small_pieces() -> u8 {
     markers: listed,
     finder: Finder.compile(listed) else panic("a few short markers fit"),
     piece_size: numbers[3],
-    shows_ends: false,
+    shows_ends: arguments.any(argument => argument == "-e"),
   }
 
-  path: Path? = if arguments.size > 4 { "dump" } else { none }
+  path: Path? = if arguments.any(argument => argument == "dump") { "dump" } else { none }
   _ = run(job, path) catch failure {
     return if failure is :read_failed(_) { 2 } else { 3 }
   }
@@ -37,6 +38,22 @@ fn with_dump(listed: [Marker], dump: [u8], scene: fn()) {
   scenarios.run(scan_in_small_pieces, autostart: false, files: files, scene)
 }
 
+// Runs the census with and without ends, on a file and on standard input.
+fn expect_model_census(geometry: Geometry, piece_size: Int, listed: [Marker], dump: [u8]) {
+  sizes = "{geometry.data_size} {geometry.spare_size} {geometry.pages_per_block} {piece_size}"
+  with_dump(listed, dump, () => {
+    for shows_ends in [false, true] {
+      arguments = if shows_ends { "{sizes} -e" } else { sizes }
+      expected = scenarios.CommandResult {
+        stdout: model.expected_census(geometry, listed, dump, shows_ends),
+      }
+
+      expect run_command("{arguments} dump") == expected
+      expect run_command(arguments, input: dump) == expected
+    }
+  })
+}
+
 test "wherever the dump is cut, the census is the model's" (
   layout: Layout,
   first: Pattern,
@@ -46,15 +63,7 @@ test "wherever the dump is cut, the census is the model's" (
 ) with scenarios {
   listed = model.distinct_markers(first, others)
   dump = model.bytes_of(letters)
-  expected = scenarios.CommandResult {
-    stdout: model.expected_census(layout.geometry(), listed, dump),
-  }
-
-  arguments = "{layout.data_size} {layout.spare_size} {layout.pages} {piece_size}"
-  with_dump(listed, dump, () => {
-    expect run_command("{arguments} dump") == expected
-    expect run_command(arguments, input: dump) == expected
-  })
+  expect_model_census(layout.geometry(), piece_size, listed, dump)
 }
 
 test "wherever the dump is cut, its open bytes and flipped bits are the model's" (
@@ -72,15 +81,7 @@ test "wherever the dump is cut, its open bytes and flipped bits are the model's"
     dump.append(samples.bytes_from(edit rng, alphabet, layout.spare_size))
   }
 
-  expected = scenarios.CommandResult {
-    stdout: model.expected_census(layout.geometry(), listed, dump),
-  }
-
-  arguments = "{layout.data_size} {layout.spare_size} {layout.pages} {piece_size}"
-  with_dump(listed, dump, () => {
-    expect run_command("{arguments} dump") == expected
-    expect run_command(arguments, input: dump) == expected
-  })
+  expect_model_census(layout.geometry(), piece_size, listed, dump)
 }
 
 // The pieces are whole pages, which are searched where they lie if the markers are exact. A last
@@ -111,12 +112,7 @@ test "with pages as large as a real chip's, the census is the model's" (
     model.kept_apart(samples.loosened(edit rng, patterns))
   }
 
-  expected = scenarios.CommandResult { stdout: model.expected_census(geometry, listed, dump) }
-  arguments = "512 {geometry.spare_size} {geometry.pages_per_block} {piece_size}"
-  with_dump(listed, dump, () => {
-    expect run_command("{arguments} dump") == expected
-    expect run_command(arguments, input: dump) == expected
-  })
+  expect_model_census(geometry, piece_size, listed, dump)
 }
 
 const repeating_dump = "abbab".repeat(12)
