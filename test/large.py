@@ -2,6 +2,7 @@
 # Runs the built program on dumps of many pieces, which its cores search at the same time.
 import os
 import random
+import re
 import subprocess
 
 
@@ -15,18 +16,23 @@ def census(dump, data, spare, pages, patterns, **options):
     return subprocess.run(command, stdout=subprocess.PIPE, check=True, **options).stdout.decode()
 
 
+def without_ends(printed):
+    return re.sub(r"\.\.0x[0-9a-f]+", "", printed)
+
+
 def counted(count, noun):
     return f"{count} {noun}" + ("" if count == 1 else "s")
 
 
 # `offsets` has a list of raw offsets for each marker. If the markers have allowances, `readings` has
-# what follows each offset, by its marker and offset.
-def report(offsets, block_size, block_count, readings=None):
+# what follows each offset, by its marker and offset. So has `ends`, for each one's end.
+def report(offsets, ends, block_size, block_count, readings=None):
     blocks = [{} for _ in range(block_count)]
     for marker, found in enumerate(offsets):
         for at in sorted(found):
             reading = readings[marker, at] if readings else ""
-            blocks[at // block_size].setdefault(marker, []).append(hex(at) + reading)
+            text = f"{hex(at)}..{hex(ends[marker, at])}{reading}"
+            blocks[at // block_size].setdefault(marker, []).append(text)
 
     lines = []
     for number, block in enumerate(blocks):
@@ -48,7 +54,7 @@ def check_many_gigabytes():
     data, spare, pages, block_count = 2048, 64, 64, 65536
     page_size = data + spare
     patterns = [b"<%04d>" % i for i in range(40)]
-    offsets = [[] for _ in patterns]
+    offsets, ends = [[] for _ in patterns], {}
     with open("dump", "wb") as file:
         file.truncate(block_count * pages * page_size)
         for block in range(0, block_count - 1, 13):
@@ -59,10 +65,12 @@ def check_many_gigabytes():
             file.seek(at)
             file.write(patterns[marker][:split] + decoy + patterns[marker][split:])
             offsets[marker].append(at)
+            ends[marker, at] = file.tell()
 
-    printed = census("dump", data, spare, pages, patterns)
+    printed = [census(dump, data, spare, pages, patterns) for dump in ["--ends dump", "dump"]]
     os.remove("dump")
-    assert printed == report(offsets, pages * page_size, block_count)
+    expected = report(offsets, ends, pages * page_size, block_count)
+    assert printed == [expected, without_ends(expected)]
 
 
 # Fifty markers of 8 to 16 fixed bytes and four open ones, with ~1. They're written across spare
@@ -77,7 +85,7 @@ def check_counters(data, spare, pages, block_count, every):
     def occurrence(shape):
         return bytearray(random.randrange(256) if byte is None else byte for byte in shape)
 
-    offsets, readings = [[] for _ in shapes], {}
+    offsets, ends, readings = [[] for _ in shapes], {}, {}
     with open("dump", "wb") as file:
         file.truncate(block_count * pages * page_size)
         for page in range(0, block_count * pages - 1, every):
@@ -96,12 +104,14 @@ def check_counters(data, spare, pages, block_count, every):
             if flips <= 1:
                 runs = "".join(f"{w:02x}" if s is None else " " for s, w in zip(shape, written))
                 offsets[marker].append(at)
+                ends[marker, at] = file.tell()
                 readings[marker, at] = "=" + ",".join(runs.split()) + "~1" * flips
 
     lines = ["".join("??" if b is None else f"{b:02x}" for b in shape) + " ~1" for shape in shapes]
-    printed = census("dump", data, spare, pages, lines)
+    printed = [census(dump, data, spare, pages, lines) for dump in ["--ends dump", "dump"]]
     os.remove("dump")
-    assert printed == report(offsets, pages * page_size, block_count, readings)
+    expected = report(offsets, ends, pages * page_size, block_count, readings)
+    assert printed == [expected, without_ends(expected)]
 
 
 # The dump has only two byte values, so markers lie across every edge of a piece.
@@ -113,17 +123,22 @@ def check_dense(data, spare, pages, block_count, sizes):
     starts = [random.randrange(len(stream) - size) for size in sizes]
     patterns = sorted({stream[at : at + size] for at, size in zip(starts, sizes)})
 
-    offsets = [[] for _ in patterns]
-    for pattern, found in zip(patterns, offsets):
+    raw_offsets.append(len(dump))  # This is where the next page would start.
+    offsets, ends = [[] for _ in patterns], {}
+    for marker, pattern in enumerate(patterns):
         at = -1
         while (at := stream.find(pattern, at + 1)) >= 0:
-            found.append(raw_offsets[at])
+            offsets[marker].append(raw_offsets[at])
+            ends[marker, raw_offsets[at]] = raw_offsets[at + len(pattern)]
 
-    expected = report(offsets, pages * page_size, block_count)
+    with_ends = report(offsets, ends, pages * page_size, block_count)
+    expected = without_ends(with_ends)
     with open("dump", "wb") as file:
         file.write(dump)
     assert census("dump", data, spare, pages, patterns) == expected
     assert census("-", data, spare, pages, patterns, input=dump) == expected
+    assert census("-e dump", data, spare, pages, patterns) == with_ends
+    assert census("-e -", data, spare, pages, patterns, input=dump) == with_ends
     with open("dump", "rb") as file:
         assert census("-", data, spare, pages, patterns, stdin=file) == expected
 
