@@ -83,6 +83,7 @@ pub fn to_data(geometry: Geometry, raw_offset: Int) -> Int? {
 // Returns the raw offset of the data byte that follows `size` of them from the raw offset `start`.
 // If they end with a page's data, that's in the next page, and not in the spare area.
 pub fn end_of(geometry: Geometry, start: Int, size: Size) -> Int {
+  require start >= 0
   claim result == raw_end_of(geometry, start, size)
   claim not is_spare(geometry, result) and result >= start + size
 
@@ -120,6 +121,18 @@ pub proof fn converts_back(geometry: Geometry, data_offset: Size) {
 pub proof fn keeps_order(geometry: Geometry, earlier: Size, later: Size) {
   require earlier < later
   claim to_raw(geometry, earlier) < to_raw(geometry, later)
+}
+
+// An occurrence of `size` bytes at a data offset ends at the data byte that follows it. That's just
+// past its last byte, or past the spare area if one starts there.
+pub proof fn ends_after_last_byte(geometry: Geometry, data_offset: Size, size: Positive) {
+  start = raw_offset_of(geometry, data_offset)
+  end = raw_end_of(geometry, start, size)
+  past_last = raw_offset_of(geometry, data_offset + size - 1) + 1
+
+  claim end == raw_offset_of(geometry, data_offset + size)
+  claim end == past_last + if is_spare(geometry, past_last) { geometry.spare_size } else { 0 }
+  claim start < end and not is_spare(geometry, end)
 }
 
 // However the dump is cut into pieces, their data joins up to make its own.
