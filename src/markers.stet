@@ -154,6 +154,11 @@ pub fn parse(text: [u8]) -> List<Marker> fails InvalidList {
     result.all_distinct(marker => marker.name) and not result.is_empty()
   }
 
+  // In the report, a line's first colon is where its offsets start.
+  claim if succeeds {
+    every marker in result { not marker.name.has(':') }
+  }
+
   var markers = List<Marker>(), names = Set<Text>(), patterns = Map<List<u8?>, Text>()
   var with_allowance = List<Marker>(), line_number = 0
   for line in as_plain_text(text).split('\n') {
@@ -201,6 +206,8 @@ fn as_plain_text(text: [u8]) -> List<u8> {
 
 // Returns none if the line is blank or only a comment.
 fn parse_line(line: [u8]) -> Marker? fails Problem {
+  claim if succeeds and result is some(marker) { not marker.name.has(':') }
+
   (content, _) = line.cut('#')
   words = content.words().list()
   first_word = try words.first()

@@ -1,4 +1,6 @@
 // What the report has to say, written plainly for report.stet's claims. The tool never runs these.
+part proofs/wording
+
 import ./census { Block, Sighting, Totals }
 import ./geometry { Geometry, raw_end_of }
 import ./markers { Marker }
@@ -149,3 +151,85 @@ pub proof fn hex_reads_back(number: Int) {
 }
 
 pub spec fn offset_text(raw_offset: Int) -> [u8] { " 0x" + in_hex(raw_offset) }
+
+// Where a byte is in its line. A name may have dots, so only one after the colon starts an end.
+type Place = before_colon | after_colon | in_end
+
+spec fn place_after(text: [u8]) -> Place {
+  last = text.last() else return :before_colon
+  match (place_after(text[..text.size - 1]), last) {
+    (_, '\n') => :before_colon
+    (:before_colon, ':') => :after_colon
+    (:after_colon, '.') => :in_end
+    (:in_end, ' ' | '=' | '~') => :after_colon
+    (place, _) => place
+  }
+}
+
+// What's left of a census when someone takes the ends out of it.
+spec fn without_ends(text: [u8]) -> [u8] {
+  last = text.last() else return []
+  without_ends(text[..text.size - 1]) + if place_after(text) is :in_end { [] } else { [last] }
+}
+
+// Whether the first text is the second with ends put in, and doesn't stop among a line's offsets.
+spec fn differ_by_ends(with_ends: [u8], plain: [u8]) -> Bool {
+  place_after(with_ends) is :before_colon and without_ends(with_ends) == plain
+}
+
+// That holds of two empty texts. If it holds of the census so far, it does after the next block.
+pub proof fn block_differs_by_ends(
+  with_ends: [u8],
+  plain: [u8],
+  geometry: Geometry,
+  markers: [Marker],
+  readings: BySighting,
+  block: Block,
+) {
+  require differ_by_ends(with_ends, plain), every marker in markers { not marker.name.has(':') }
+  claim differ_by_ends(
+    with_ends + block_text(geometry, true, markers, readings, block),
+    plain + block_text(geometry, false, markers, readings, block),
+  )
+
+  start = block.number * geometry.pages_per_block * (geometry.data_size + geometry.spare_size)
+  heading = "block "
+    + signed_decimal(block.number)
+    + " at"
+    + offset_text(start)
+    + ": "
+    + counted(block.sightings.size, "marker")
+  only_digits(block.number)
+  only_digits(block.sightings.size)
+  only_hex(start)
+  keeps_line(with_ends, heading)
+  lines_differ(
+    with_ends + heading + "\n",
+    geometry,
+    markers,
+    readings,
+    block.sightings,
+    markers.size,
+  )
+}
+
+// And after the totals, which are the same either way.
+pub proof fn summary_has_no_ends(
+  with_ends: [u8],
+  plain: [u8],
+  markers: [Marker],
+  totals: Totals,
+  damaged: [Size],
+) {
+  summary = summary_text(markers, totals, damaged)
+
+  require differ_by_ends(with_ends, plain), every marker in markers { not marker.name.has(':') }
+
+  claim differ_by_ends(with_ends + summary, plain + summary)
+
+  heading = "total: " + counted(totals.hits, "marker") + " in " + counted(totals.blocks, "block")
+  only_digits(totals.hits)
+  only_digits(totals.blocks)
+  keeps_line(with_ends, heading)
+  keeps_totals(with_ends + heading + "\n", markers, totals.by_marker, damaged, markers.size)
+}
