@@ -199,8 +199,6 @@ pub proof fn block_differs_by_ends(
     + offset_text(start)
     + ": "
     + counted(block.sightings.size, "marker")
-  only_digits(block.number)
-  only_digits(block.sightings.size)
   only_hex(start)
   keeps_line(with_ends, heading)
   lines_differ(
@@ -228,8 +226,6 @@ pub proof fn summary_has_no_ends(
   claim differ_by_ends(with_ends + summary, plain + summary)
 
   heading = "total: " + counted(totals.hits, "marker") + " in " + counted(totals.blocks, "block")
-  only_digits(totals.hits)
-  only_digits(totals.blocks)
   keeps_line(with_ends, heading)
   keeps_totals(with_ends + heading + "\n", markers, totals.by_marker, damaged, markers.size)
 }

@@ -6,10 +6,6 @@ spec fn is_plain(text: [u8]) -> Bool {
   every byte in text { byte != '.' and byte != '\n' }
 }
 
-proof fn only_digits(number: Int) {
-  claim every byte in signed_decimal(number) { byte is '0'..='9' | '-' }
-}
-
 proof fn only_hex(number: Int) {
   claim every byte in in_hex(number) { byte is '0'..='9' | 'a'..='f' }
 
@@ -79,12 +75,8 @@ proof fn occurrence_differs(
 
   only_hex(start)
   keeps_plain(earlier, offset)
-  only_hex(raw_end_of(geometry, start, marker.bytes.size))
   drops_end(earlier + offset, end)
-  if reading is some(own) {
-    open_text_is_plain(marker.bytes, own.open_bytes)
-    only_digits(own.flips)
-  }
+  if reading is some(own) { open_text_is_plain(marker.bytes, own.open_bytes) }
 
   keeps_plain(earlier + offset + end, rest)
 }
@@ -127,7 +119,6 @@ proof fn line_differs(
   )
 
   label = "  " + marker.name + " " + signed_decimal(own.size)
-  only_digits(own.size)
   keeps_name(earlier, label)
   offsets_differ(earlier + label + ":", geometry, marker, readings, own)
 }
@@ -169,18 +160,5 @@ proof fn keeps_totals(
 
   claim differ_by_ends(earlier + lines, without_ends(earlier) + lines)
 
-  totals_have_no_colon(markers, totals, damaged, count)
   keeps_name(earlier, lines)
-}
-
-proof fn totals_have_no_colon(markers: [Marker], totals: [Size], damaged: [Size], count: Int) {
-  require every marker in markers { not marker.name.has(':') }
-  decreases count
-  claim not total_lines(markers, totals, damaged, count).has(':')
-
-  if 0 < count <= min(markers.size, totals.size) {
-    totals_have_no_colon(markers, totals, damaged, count - 1)
-    only_digits(totals[count - 1])
-    only_digits(damaged.get(count - 1) else 0)
-  }
 }
