@@ -52,6 +52,21 @@ Two markers of one length, with the same open places or with none, are refused i
 
 **A short marker with an allowance also matches by chance.** In each GB of random data, four fixed bytes match about 8 times with `~1` and 1,300 times with `~3`, and three match 1,500 times with `~1`. Eight practically never do. Text that's like a marker matches far more often, and a marker that's within its allowance of all `ff` or all `00` matches all through blank flash.
 
+## Where each marker ends
+With `--ends`, or `-e`, each offset is followed by `..` and the raw offset just past the marker's last byte, which is where to go on reading. Open bytes are part of the marker, and any `=` and `~` come after the end. With the list and the dump just above:
+
+    $ out/census --ends --data 4 --spare 2 --pages 2 --markers markers.txt dump.bin
+    block 0 at 0x0: 2 markers
+      header 1: 0x0..0x6~1
+      wear 1: 0x7..0xd=3132
+    block 1 at 0xc: 1 marker
+      header 1: 0xd..0x13
+    total: 3 markers in 2 blocks
+      header 2 (1 damaged)
+      wear 1
+
+**An end is never in a spare area.** The first `header` here ends with its page's data, so its end is the next page's first byte, 0x6, and not the spare byte at 0x4. An end may be in a later block, or past the dump's last byte. Nothing else in the census changes.
+
 ## Speed
 These times are on four cores with AVX-512, for the 9 GB dump that bench/make_load.py writes, in the page cache. Only reading it takes 0.45 seconds.
 
@@ -67,6 +82,8 @@ All cores read a file, but only one at a time can read a pipe or a device, which
 
 Each marker with `??` or `~` is searched for by itself, and adds about 0.07 seconds on that dump, so 3,000 of them take some three minutes. They're slower if the dump is full of near misses: 50 phrases from the dump's own text took 7 seconds with `~1`, and 15 with `~3`.
 
+`--ends` makes no noticeable difference on that dump. Where an exact marker matches at every byte, the scan takes about half as long again.
+
 Memory doesn't grow with the dump, but it does with the length of the marker list and the occurrences in one block. A marker that matches at every byte, as `ff ff` does in erased flash, slows the scan to some 25 million occurrences a second, and takes about 90 MB. For `ff ??` that's 7 million and 230 MB, and each further open byte takes more. Exact markers of over 256 bytes take up to 1 KB of memory for each of their bytes, and a list with more than about 4 MB of them may be refused.
 
 ## What's proved
@@ -75,6 +92,7 @@ Each part below is proved by itself. The code that connects them is only tested,
 **Offsets**
 - A data offset never converts to a raw offset in a spare area. Converting it back gives the original, and a later data offset has a later raw offset. The dump has that very data byte at that raw offset.
 - Both conversions, and the code that cuts out the spare bytes, give the same answers as the byte-by-byte walks in src/walk.stet.
+- The end that's worked out from an occurrence's offset and its marker's length is the raw offset of the data byte that follows it, however many spare areas it straddles. That's just past its last byte, or past the spare area if one starts there. It's later than the start, and never in a spare area.
 
 **The search**
 - In a piece of the dump, and in pieces that are joined in order, it finds each occurrence in the data exactly once, with its own marker and data offset, and finds nothing else. An occurrence is any place where the data has room for the marker and is within its allowance. So a marker that crosses a spare area or the edge of a piece is found, and spare bytes never help to make one. That holds whether pages are stripped or searched where they lie, and covers the vector filters and the skipping of blank flash.
@@ -90,7 +108,8 @@ Each part below is proved by itself. The code that connects them is only tested,
 - The census is given just the occurrences that the search found. Each is listed once, with its own marker and its own raw offset. Its own open bytes and flipped bits are kept under that marker and offset until its block has been printed.
 - The blocks are numbered from 0 with no gaps. A block's offsets are in order, and each is one of that block's own data bytes.
 - Each marker's total is the number of its own occurrences, and its damaged total is the number of those with a flipped bit. The blocks' counts add up to the total, and so do the markers' totals.
-- The text that's made for a block, and for the totals, is just what src/wording.stet says. Each offset is on its own marker's line, its hex digits read back as that offset, and it's followed by the open bytes and flipped bits that are kept for it.
+- The text that's made for a block, and for the totals, is just what src/wording.stet says. Each offset is on its own marker's line, its hex digits read back as that offset, and it's followed by the open bytes and flipped bits that are kept for it. With `--ends`, its own end comes between them.
+- Taking the ends out of a block's text leaves just the text that it has without `--ends`, and takes nothing from the totals, even if a marker's name has dots. That the option changes nothing else in a run is only tested.
 
 ## What's checked as it runs
 - The census gets the occurrences in order, a searched piece has kept the bytes that it shares with the one before it, and no piece's result is handed in twice. If one of those failed, the tool would stop.
@@ -102,4 +121,4 @@ Each part below is proved by itself. The code that connects them is only tested,
 - The code in src/scan.stet and src/main.stet that connects the proved parts: the number and sizes of a file's pieces, passing their results between cores and on to the census, waking a core that waits, reading a pipe, a device or a small file and keeping its pieces in order, noticing that a file has changed, ending the scan with its last block and its totals, writing the text out, and the exit codes.
 - That the options and the marker list are read as they're written, that markers are only refused as too close when they are, and which marker the message names.
 
-Tests compare the whole output with a slow model's on generated dumps and markers, with and without `??` and `~`, both in pieces of a few bytes and in pages of a real size, and run the cores in different orders, with failing reads, and with the dump changed before each read. Scripts run the built tool on dumps that are dense with markers, on ones that shrink or are overwritten as they're read, and on two of 8.9 GB, one of them with counters and flipped bits. Speed and memory are measured by hand.
+Tests compare the whole output with a slow model's on generated dumps and markers, with and without `??`, `~` and `--ends`, both in pieces of a few bytes and in pages of a real size, and run the cores in different orders, with failing reads, and with the dump changed before each read. Scripts run the built tool on dumps that are dense with markers, on ones that shrink or are overwritten as they're read, and on two of 8.9 GB, one of them with counters and flipped bits. The dense ones and the large ones are run with and without `--ends`. Speed and memory are measured by hand.
