@@ -92,12 +92,12 @@ Each part below is proved by itself. The code that connects them is only tested,
 **Offsets**
 - A data offset never converts to a raw offset in a spare area. Converting it back gives the original, and a later data offset has a later raw offset. The dump has that very data byte at that raw offset.
 - Both conversions, and the code that cuts out the spare bytes, give the same answers as the byte-by-byte walks in src/walk.stet.
-- The end that's worked out from an occurrence's offset and its marker's length is the raw offset of the data byte that follows it, however many spare areas it straddles. That's just past its last byte, or past the spare area if one starts there. It's later than the start, and never in a spare area.
+- An occurrence's end is the raw offset of the first data byte after it, however many spare areas it straddles. It's later than the start, and never in a spare area.
 
 **The search**
-- In a piece of the dump, and in pieces that are joined in order, it finds each occurrence in the data exactly once, with its own marker and data offset, and finds nothing else. An occurrence is any place where the data has room for the marker and is within its allowance. So a marker that crosses a spare area or the edge of a piece is found, and spare bytes never help to make one. That holds whether pages are stripped or searched where they lie, and covers the vector filters and the skipping of blank flash.
-- **The proof stops at the automaton,** which takes the exact markers of under 4 or over 256 bytes, and those that are too alike, which can be all of them. It never takes one with `??` or `~`. If a list has any, the proof supposes that the automaton finds just their occurrences, and that's only tested. So is the choice of which markers it takes.
+- The dump is searched in pieces. If they're joined in order, each occurrence is found exactly once, with its own marker and data offset, and nothing else is found. An occurrence is any place where the data has room for the marker and is within its allowance. So one that crosses a spare area or the edge of a piece is found, and spare bytes never help to make one.
 - The open bytes and the number of flipped bits that come with each occurrence are those of the data at that place, so they never come from spare bytes.
+- **Finding some exact markers is only tested.** Those of under 4 or over 256 bytes go to a second search, the automaton, which the proofs suppose is right. So do those that are too alike, which can be all of a list's exact markers, and the tool doesn't say when that happens. A marker with `??` or `~` never goes to it.
 - No two markers in a list have the same name or the same bytes. Whatever the data, no place in it counts as two markers that have the same length and the same open places.
 
 **Sharing the work**
@@ -109,7 +109,7 @@ Each part below is proved by itself. The code that connects them is only tested,
 - The blocks are numbered from 0 with no gaps. A block's offsets are in order, and each is one of that block's own data bytes.
 - Each marker's total is the number of its own occurrences, and its damaged total is the number of those with a flipped bit. The blocks' counts add up to the total, and so do the markers' totals.
 - The text that's made for a block, and for the totals, is just what src/wording.stet says. Each offset is on its own marker's line, its hex digits read back as that offset, and it's followed by the open bytes and flipped bits that are kept for it. With `--ends`, its own end comes between them.
-- Taking the ends out of a block's text leaves just the text that it has without `--ends`, and takes nothing from the totals, even if a marker's name has dots. That the option changes nothing else in a run is only tested.
+- Taking the ends out of the text for a block, or for the totals, leaves just what it is without `--ends`, even if a marker's name has dots. The same rule for a whole run, with its exit code, is only tested.
 
 ## What's checked as it runs
 - The census gets the occurrences in order, a searched piece has kept the bytes that it shares with the one before it, and no piece's result is handed in twice. If one of those failed, the tool would stop.
@@ -117,7 +117,7 @@ Each part below is proved by itself. The code that connects them is only tested,
 - The tool can read only the files that its command line names, and can't change any.
 
 ## What's only tested
-- The automaton. Tests compare it with a plain search.
+- The automaton, and which exact markers go to it. Tests compare it with a plain search.
 - The code in src/scan.stet and src/main.stet that connects the proved parts: the number and sizes of a file's pieces, passing their results between cores and on to the census, waking a core that waits, reading a pipe, a device or a small file and keeping its pieces in order, noticing that a file has changed, ending the scan with its last block and its totals, writing the text out, and the exit codes.
 - That the options and the marker list are read as they're written, that markers are only refused as too close when they are, and which marker the message names.
 
