@@ -113,12 +113,12 @@ Each part below is proved by itself. The code that connects them is only tested,
 
 ## What's checked as it runs
 - The census gets the occurrences in order, a searched piece has kept the bytes that it shares with the one before it, and no piece's result is handed in twice. If one of those failed, the tool would stop.
-- The dump's file has the same size and modification time after the scan as before it. That misses a change that keeps both, and isn't checked for a pipe, a device, or standard input that was already partly read or is open for writing too.
-- The tool can read only the files that its command line names, and can't change any.
+- The dump's file has the same size and modification time after the scan as before it, whether it's named or is standard input. A pipe or a device isn't checked.
+- The tool can read only the files that its command line names and standard input's own file, and can't change any.
 
 ## What's only tested
 - The automaton, and which exact markers go to it. Tests compare it with a plain search.
-- The code in src/scan.stet and src/main.stet that connects the proved parts: the number and sizes of a file's pieces, passing their results between cores and on to the census, waking a core that waits, reading a pipe, a device or a small file and keeping its pieces in order, noticing that a file has changed, ending the scan with its last block and its totals, writing the text out, and the exit codes.
+- The code in src/scan.stet, src/source.stet and src/main.stet that connects the proved parts: the number and sizes of a file's pieces, passing their results between cores and on to the census, waking a core that waits, reading a pipe, a device or a small file and keeping its pieces in order, noticing that a file has changed, ending the scan with its last block and its totals, writing the text out, and the exit codes.
 - That the options and the marker list are read as they're written, that markers are only refused as too close when they are, and which marker the message names.
 
-Tests compare the whole output with a slow model's on generated dumps and markers, with and without `??`, `~` and `--ends`, both in pieces of a few bytes and in pages of a real size, and run the cores in different orders, with failing reads, and with the dump changed before each read. Scripts run the built tool on dumps that are dense with markers, on ones that shrink or are overwritten as they're read, and on two of 8.9 GB, one of them with counters and flipped bits. The dense ones and the large ones are run with and without `--ends`. Speed and memory are measured by hand.
+Tests compare the whole output with a slow model's on generated dumps and markers, with and without `??`, `~` and `--ends`, both in pieces of a few bytes and in pages of a real size, and run the cores in different orders, with failing reads, and with the dump changed before each read. Scripts run the built tool on dumps that are dense with markers, on ones that are cut, grown or overwritten as they're read, both named and on standard input, and on two of 8.9 GB, one of them with counters and flipped bits. The dense ones and the large ones are run with and without `--ends`. Speed and memory are measured by hand.

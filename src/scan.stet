@@ -10,6 +10,7 @@ import ./readings { Readings }
 import ./report
 import ./schedule { Outcome, Schedule }
 import ./search { Finder, are_all_hits }
+import ./source { Source }
 import ./stretch { Stretch }
 import ./wording { block_text }
 
@@ -36,54 +37,31 @@ pub fn piece_size_for(geometry: Geometry, finder: Finder) -> Positive {
 // Prints the census of a file, or of standard input if there's no path, and returns the dump's
 // size. The totals are printed only if all of the dump was read, and it wasn't seen to change.
 pub fn run(job: Job, path: Path?) -> Size fails ScanError {
-  opened = open(path) catch e { fail :read_failed(e) }
-  file = take opened else {
-    (progress, size) = scan_stream(job, io.stdin())
-    progress.finish(job)
-    return size
-  }
-
-  stat = file.stat() catch e { fail :read_failed(e) }
+  source = Source.open(path) catch e { fail :read_failed(e) }
 
   // A small file gains nothing from more cores, and one in /proc or /sys gives a false size.
-  if stat.kind is :file and stat.size > job.piece_size {
-    scan_file(job, file, stat)
+  if source.file is some(file) and source.at_start is some(stat) and stat.size > job.piece_size {
+    scan_file(job, source, file, stat.size)
     stat.size
   } else {
-    (progress, size) = scan_stream(job, file.reader())
-    check_unchanged(file, stat)
-    progress.finish(job)
-    size
+    scan_stream(job, source)
   }
-}
-
-// A file that was written to during the scan may have been read as parts of two different dumps.
-// That goes for one that has grown too, since a longer dump may have been copied over it.
-fn check_unchanged(file: io.File, at_start: io.Stat) fails ScanError {
-  if at_start.kind is not :file { return }  // A pipe's time changes with each write.
-  now = file.stat() catch e { fail :read_failed(e) }
-  if now.size != at_start.size or now.modified != at_start.modified {
-    fail :read_failed(file.error(:changed))
-  }
-}
-
-fn open(path: Path?) -> io.File? fails io.Error {
-  if path is some(named) { io.open(named) } else { io.open_stdin() }
 }
 
 locked port Turns = Schedule { next_turn, hand_in }
 
 const turns_changed = tasks.Notify.new()
 
-fn scan_file(job: Job, file: io.File, stat: io.Stat) fails ScanError {
-  piece_count = stat.size.ceil_div(job.piece_size)
+fn scan_file(job: Job, source: Source, file: io.File, size: Size) fails ScanError {
+  piece_count = size.ceil_div(job.piece_size)
   core_count = min(cores.count(), piece_count)
   with Turns = Schedule.new(piece_count) {
-    cores.each(core_count, core => take_turns(job, file, stat, core == 0))
+    cores.each(core_count, core => take_turns(job, source, file, size, core == 0))
   }
 }
 
-fn take_turns(job: Job, file: io.File, stat: io.Stat, is_leader: Bool) fails ScanError {
+fn take_turns(job: Job, source: Source, file: io.File, size: Size, is_leader: Bool)
+    fails ScanError {
   // What's handed in for a piece comes from that piece's place in the file.
   claim before Turns.hand_in(number, outcome) {
     last search_piece(at: from) returned found
@@ -98,7 +76,7 @@ fn take_turns(job: Job, file: io.File, stat: io.Stat, is_leader: Bool) fails Sca
     match take turn {
       :search(number) => {
         at = number * job.piece_size
-        Turns.hand_in(number, search_piece(job, file, at, edit buffer.first_items(stat.size - at)))
+        Turns.hand_in(number, search_piece(job, file, at, edit buffer.first_items(size - at)))
         turns_changed.wake_all()
       }
       :collect(outcomes) => {
@@ -106,11 +84,7 @@ fn take_turns(job: Job, file: io.File, stat: io.Stat, is_leader: Bool) fails Sca
         for outcome in take outcomes { progress.add_outcome(job, outcome) }
       }
       :stop => {
-        if is_leader {
-          check_unchanged(file, stat)
-          progress.finish(job)
-        }
-
+        if is_leader { progress.finish(job, source) }
         return
       }
     }
@@ -136,11 +110,18 @@ fn search_piece(job: Job, file: io.File, at: Size, edit piece: [u8]) -> Outcome 
   :searched(Stretch.of(job.geometry, job.finder, at, piece))
 }
 
-// Returns the census, which has yet to be finished, and the dump's size.
-fn scan_stream(job: Job, take dump: io.Reader) -> (Progress, Size) fails ScanError {
+// Returns the dump's size.
+fn scan_stream(job: Job, source: Source) -> Size fails ScanError {
   (progress, stream) = cores.fold_stream(
-    Stream { dump, piece_size: job.piece_size },
-    Stream.next,
+    Stream { dump: source.reader(), piece_size: job.piece_size },
+    (edit stream) => {
+      // A file that keeps growing might never end.
+      if source.at_start is some(stat) and stream.raw_size > stat.size {
+        source.check_unchanged() catch e { fail ScanError.read_failed(e) }
+      }
+
+      stream.next()
+    },
     :in_order,
     Progress.new(job),
     ((at, piece)) => Stretch.of(job.geometry, job.finder, at, piece),
@@ -150,7 +131,8 @@ fn scan_stream(job: Job, take dump: io.Reader) -> (Progress, Size) fails ScanErr
     },
   )
 
-  (progress, stream.raw_size)
+  progress.finish(job, source)
+  stream.raw_size
 }
 
 type Stream { dump: io.Reader, piece_size: Positive, raw_size: Size = 0, has_ended: Bool = false }
@@ -273,7 +255,8 @@ fn Progress.count_the_rest(edit self, job: Job) {
   @count_hits(job)
 }
 
-fn Progress.finish(take self, job: Job) fails ScanError {
+fn Progress.finish(take self, job: Job, source: Source) fails ScanError {
+  source.check_unchanged() catch e { fail :read_failed(e) }
   @count_the_rest(job)
   (last_blocks, totals) = @census.finish()
   report.add_blocks(
