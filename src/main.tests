@@ -42,11 +42,20 @@ test "a dump that ends inside a block is counted, with a warning" with scenarios
   })
 }
 
-test "an empty dump" with scenarios {
-  with_tool(() => {
-    expect run_command("{small} -")
-      == CommandResult { stdout: "total: 0 markers in 0 blocks\n  header 0\n  wear 0\n" }
-  })
+test "an empty dump is refused, as a file and on standard input" with scenarios {
+  expect census_of("-d 4 -s 2 -p 2", "header 48 44 52\n", "")
+    == CommandResult { exit_code: 2, stderr: "census: the dump is empty\n" }
+}
+
+test "a dump of one byte isn't empty" with scenarios {
+  result = census_of("-d 4 -s 2 -p 2", "tag 48\n", "H")
+  expect result.exit_code == 1 and result.stdout == """
+    block 0 at 0x0: 1 marker
+      tag 1: 0x0
+    total: 1 marker in 1 block
+      tag 1
+
+    """
 }
 
 test "the largest geometry doesn't overflow" with scenarios {

@@ -44,6 +44,16 @@ mkfifo pipe
 expect_exit 0 census pipe
 diff expected out
 
+# A reader that fails, a device with nothing in it, and a file that's been read to its end.
+expect_empty() {
+  expect_exit 2 census "$1"
+  test ! -s out
+  expect_text err empty
+}
+false | expect_empty -
+expect_empty /dev/null
+(cat > /dev/null; expect_empty -) < dump
+
 expect_exit 2 census missing
 expect_text err 'no such file or folder'
 
