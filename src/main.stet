@@ -4,6 +4,7 @@ import io
 import system
 import ./geometry { Geometry, Positive, is_whole_blocks }
 import ./markers
+import ./report
 import ./scan { Job }
 import ./search { Finder }
 
@@ -26,6 +27,8 @@ Options is cli.Cli {
   markers as "-m --markers FILE",
   shows_ends as "-e --ends"
 }
+
+claim never uses report.add_summary except [scan.Progress.finish]
 
 // The ways that a run can fail. Each one holds the message for the user.
 type Failure = partial_block(Text) | bad_input(Text) | lost_output(Text)

@@ -256,6 +256,9 @@ fn Progress.count_the_rest(edit self, job: Job) {
 }
 
 fn Progress.finish(take self, job: Job, source: Source) fails ScanError {
+  // There are no totals for a dump that has no block.
+  claim before report.add_summary(_, _, totals, _) { totals.blocks > 0 }
+
   source.check_unchanged() catch e { fail :read_failed(e) }
   @count_the_rest(job)
   (last_blocks, totals) = @census.finish()
