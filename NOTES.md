@@ -14,14 +14,15 @@
 8. No occurrence is counted as two markers that have the same length and the same open places.
 9. Each end is that of its own occurrence, however many spare areas the marker straddles, and is later than its start.
 10. Taking the ends out of the census leaves exactly what I get without `--ends`.
-11. I never get totals for a file whose size or modification time changed during the scan, whether it's named or is standard input.
+11. I never get totals for an empty dump, or for a file whose size or modification time changed during the scan, whether it's named or is standard input.
 
 ## Other rules
 **The dump**
 - A page may have no spare bytes.
 - The dump starts at the first byte of block 0. On standard input, that's where the reading starts, and offsets count from there.
 - A dump that isn't a whole number of blocks is still scanned and printed in full, and then the tool warns and exits with 1.
-- The chip's size isn't given. So a dump that's empty, or is cut just where a block ends, is complete and exits with 0. So does a pipe whose writer fails before it sends anything.
+- A dump with no bytes is refused with 2 and no output, from any source. So is standard input that's already been read to its end.
+- The chip's size isn't given. So a dump that's cut just where a block ends is complete and exits with 0.
 - If the dump's file changes during the scan, even by growing, the tool prints no totals and exits with 2. It has changed if its size or its modification time isn't what it was when it was opened. Renaming it or removing it isn't a change.
 - If standard input is partly read or open for writing too, its file is checked through /dev/stdin. If the system refuses that, the tool exits with 2. On a system with no /dev/stdin, it's read unchecked, like a pipe.
 - Each byte is read once, but neighboring pieces of a file may be read at the same time. A pipe or a device is read strictly in order.

@@ -28,7 +28,7 @@ Every block is listed. Under it is each marker that it holds, in the order of th
 |-|-|
 | 0 | The census is complete. |
 | 1 | The census is complete, but the dump ends inside a block. Check the geometry. |
-| 2 | An option or the marker list is wrong, a file can't be read, or the dump's file changed during the scan. No totals are printed. |
+| 2 | An option or the marker list is wrong, a file can't be read, the dump is empty, or its file changed during the scan. No totals are printed. |
 | 3 | The output couldn't be written. |
 
 ## Counters and flipped bits
@@ -108,6 +108,7 @@ Each part below is proved by itself. The code that connects them is only tested,
 - The census is given just the occurrences that the search found. Each is listed once, with its own marker and its own raw offset. Its own open bytes and flipped bits are kept under that marker and offset until its block has been printed.
 - The blocks are numbered from 0 with no gaps. A block's offsets are in order, and each is one of that block's own data bytes.
 - Each marker's total is the number of its own occurrences, and its damaged total is the number of those with a flipped bit. The blocks' counts add up to the total, and so do the markers' totals.
+- Totals are never made for a census of no blocks, so there are none for an empty dump, from any source. That only an empty dump is refused as empty is only tested.
 - The text that's made for a block, and for the totals, is just what src/wording.stet says. Each offset is on its own marker's line, its hex digits read back as that offset, and it's followed by the open bytes and flipped bits that are kept for it. With `--ends`, its own end comes between them.
 - Taking the ends out of the text for a block, or for the totals, leaves just what it is without `--ends`, even if a marker's name has dots. The same rule for a whole run, with its exit code, is only tested.
 

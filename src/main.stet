@@ -28,6 +28,7 @@ Options is cli.Cli {
   shows_ends as "-e --ends"
 }
 
+// Totals are made in one place, which refuses a dump that's empty or has changed.
 claim never uses report.add_summary except [scan.Progress.finish]
 
 // The ways that a run can fail. Each one holds the message for the user.
@@ -55,6 +56,7 @@ fn run(options: Options) fails Failure {
   job = prepare(options)
   raw_size = scan.run(job, options.dump.path()) catch failure {
     match failure {
+      :empty_dump => fail :bad_input("the dump is empty")
       :read_failed(e) => fail :bad_input("{e}")
       :write_failed(e) => fail :lost_output("the output is incomplete: {e}")
     }

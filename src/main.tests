@@ -107,7 +107,7 @@ test "the command matches the model" (
     arguments = "-d {layout.data_size} -s {layout.spare_size} -p {layout.pages} -m list -"
     result = run_command(arguments, input: input)
     expect result.stdout == model.expected_census(layout.geometry(), listed, input)
-    expect result.exit_code == if is_whole { 0 } else { 1 }
+    expect result.exit_code == if input.is_empty() { 2 } else if is_whole { 0 } else { 1 }
 
     with_ends = model.expected_census(layout.geometry(), listed, input, shows_ends: true)
     expect run_command("--ends {arguments}", input: input)

@@ -65,6 +65,7 @@ pub fn expected_census(
   dump: [u8],
   shows_ends: Bool = false,
 ) -> Text {
+  if dump.is_empty() { return "" }  // It's refused.
   block_size = (geometry.data_size + geometry.spare_size) * geometry.pages_per_block
   var out = "", block_count = 0
   var totals = List.filled(markers.size, 0), damaged = List.filled(markers.size, 0)

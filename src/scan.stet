@@ -22,7 +22,7 @@ pub data Job {
   shows_ends: Bool,
 }
 
-pub type ScanError = read_failed(io.Error) | write_failed(io.Error)
+pub type ScanError = empty_dump | read_failed(io.Error) | write_failed(io.Error)
 
 // A file's census is written this much at a time. A stream's may be slow to come, so it isn't held.
 const write_size = 32 * 1024
@@ -261,6 +261,7 @@ fn Progress.finish(take self, job: Job, source: Source) fails ScanError {
 
   source.check_unchanged() catch e { fail :read_failed(e) }
   @count_the_rest(job)
+  if @census.searched == 0 { fail :empty_dump }
   (last_blocks, totals) = @census.finish()
   report.add_blocks(
     edit @unwritten,

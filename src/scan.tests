@@ -26,7 +26,7 @@ fn scan_in_small_pieces() -> u8 {
 
   path: Path? = if arguments.any(argument => argument == "dump") { "dump" } else { none }
   _ = run(job, path) catch failure {
-    return if failure is :read_failed(_) { 2 } else { 3 }
+    return if failure is :write_failed(_) { 3 } else { 2 }
   }
 
   0
@@ -45,6 +45,7 @@ fn expect_model_census(geometry: Geometry, piece_size: Int, listed: [Marker], du
     for shows_ends in [false, true] {
       arguments = if shows_ends { "{sizes} -e" } else { sizes }
       expected = scenarios.CommandResult {
+        exit_code: if dump.is_empty() { 2 } else { 0 },
         stdout: model.expected_census(geometry, listed, dump, shows_ends),
       }
 
@@ -171,6 +172,7 @@ test "whenever the dump changes, totals come only with the old dump's census or 
 
     if operation == 30 { expect written is none }  // So no operation was left out.
     if result.exit_code == 0 {
+      expect result.stdout != ""
       expect result.stdout == repeating_census() or result.stdout == census_of(change.dump)
     } else {
       expect written is not none and result.exit_code == 2 and not result.stdout.contains("total")
