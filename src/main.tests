@@ -243,6 +243,32 @@ test "a list is refused if two markers are too close, or one has no fixed byte" 
     == CommandResult { exit_code: 2, stderr: "census: list: line 2: {message}\n" }
 }
 
+test "a line with no name is refused" with scenarios {
+  (list, line_number) = each(("48 44 52\n", 1), ("header 484452\n# pasted\n4C4f 4731 ?? ~1\n", 3))
+  result = census_of("-d 4 -s 2 -p 2", list, each("HDR.xxADR.xx", "HDR.xxLOG1xx"))
+  expect result.exit_code == 2 and result.stdout == ""
+  expect result.stderr.starts_with(
+    "census: list: line {line_number}: the name could be read as bytes"
+  )
+}
+
+test "a name that's only partly like bytes is good" with scenarios {
+  result = census_of("-d 4 -s 2 -p 2", "bad 42\nec.1 5757\n484 48\nfeed_ 46\n", "BWW.xxH..Fxx")
+  expect result.exit_code == 0 and result.stdout == """
+    block 0 at 0x0: 4 markers
+      bad 1: 0x0
+      ec.1 1: 0x1
+      484 1: 0x6
+      feed_ 1: 0x9
+    total: 4 markers in 1 block
+      bad 1
+      ec.1 1
+      484 1
+      feed_ 1
+
+    """
+}
+
 test "an end skips the spare area that its marker straddles" with scenarios {
   list = "header 48 44 52\nwear 5757\n"
   result = census_of("--ends -d 4 -s 2 -p 2", list, "HDRH..DR....WW..........")
