@@ -145,3 +145,33 @@ test "however an editor saved a list, its markers and its line numbers are the o
   if written.is_empty() { expect parse(text) fails :empty } else { expect parse(text) == written }
   expect parse(concat([text, "last"])) fails :bad_line(lines.size + 1, :no_bytes)
 }
+
+// How a byte is written, and whether a space follows it. An open one has no value.
+data Pasted { value: u8?, is_upper: Bool, ends_word: Bool }
+
+test "a line that holds only a marker's bytes is never accepted" (
+  first: Pasted,
+  rest: List<Pasted>,
+  allowance: Flips,
+  line_end: LineEnd,
+) {
+  var line = each("", " \t")
+  for byte in [first] + rest {
+    digits = if byte.value is some(value) { codec.hex([value]) } else { "??" }
+    line.add(if byte.is_upper { digits.upper_ascii() } else { digits })
+    if byte.ends_word { line.add(" ") }
+  }
+
+  if allowance > 0 { line.add(" ~{allowance}") }
+  list = ["first 01", "{line}{each("", "# pasted")}", "last 02"].join(line_end.text)
+  expect parse(list) fails :bad_line(2, _)
+}
+
+test "a name is refused just if it's an even number of hex digits" {
+  name = each("", "4", "E", "g", "4f", "c.", "bad", "C0fF") + each("0", "9", "a", "F", "G", "_")
+  if name.size % 2 == 0 and name.bytes.all(byte => "0123456789abcdefABCDEF".bytes.has(byte)) {
+    expect parse("{name} 01") fails :bad_line(1, _)
+  } else {
+    expect parse("{name} 01") == [Marker.exact(name, [1])]
+  }
+}
