@@ -15,6 +15,7 @@
 9. Each end is that of its own occurrence, however many spare areas the marker straddles, and is later than its start.
 10. Taking the ends out of the census leaves exactly what I get without `--ends`.
 11. I never get totals for an empty dump, or for a file whose size or modification time changed during the scan, whether it's named or is standard input.
+12. A line that holds only a marker's bytes is never accepted.
 
 ## Other rules
 **The dump**
@@ -30,7 +31,6 @@
 **The marker list**
 - Its lines may end with LF, CR LF or CR, and it may begin with UTF-8's byte order mark.
 - A list with no markers is refused, and so is one in which two have the same name.
-- A name may look like a byte, so `48 44 52` is a marker called `48`.
 - `??` is an open byte, and may stand wherever a byte's two hex digits may. A marker needs at least one fixed byte, and a half-open byte such as `4?` is refused.
 - A line's last word before any comment may be `~1`, `~2` or `~3`, which is the marker's allowance of flipped bits. Any other `~` outside a comment is refused.
 - Two markers of one length, with the same open places or with none, are refused if their fixed bytes differ in no more bits than their allowances added together. The message has the later one's line number and the earlier one's name. If several earlier ones are that close, it names the first.

@@ -22,6 +22,8 @@ Give it the page geometry, a marker list and the dump, or `-` to read standard i
 
 `--pages` is the number of pages in a block. Each line of the marker list has a name, made of ASCII letters, digits, `_`, `-` and `.`, and then the marker's bytes in hex. A `#` starts a comment.
 
+A name can't be just an even number of hex digits, in either case, such as `48`, `4844` or `EC`. It could be read as bytes, so a line with no name would pass for another marker. `bad` and `ec.1` are good names.
+
 Every block is listed. Under it is each marker that it holds, in the order of the list, with a count and the raw offset of each occurrence's first byte. Occurrences that overlap are all counted, and one that runs into the next block belongs to the block where it starts.
 
 | Exit code | Meaning |
@@ -120,6 +122,6 @@ Each part below is proved by itself. The code that connects them is only tested,
 ## What's only tested
 - The automaton, and which exact markers go to it. Tests compare it with a plain search.
 - The code in src/scan.stet, src/source.stet and src/main.stet that connects the proved parts: the number and sizes of a file's pieces, passing their results between cores and on to the census, waking a core that waits, reading a pipe, a device or a small file and keeping its pieces in order, noticing that a file has changed, ending the scan with its last block and its totals, writing the text out, and the exit codes.
-- That the options and the marker list are read as they're written, that markers are only refused as too close when they are, and which marker the message names.
+- That the options and the marker list are read as they're written, that a line with only a marker's bytes is refused, that markers are only refused as too close when they are, and which marker the message names.
 
 Tests compare the whole output with a slow model's on generated dumps and markers, with and without `??`, `~` and `--ends`, both in pieces of a few bytes and in pages of a real size, and run the cores in different orders, with failing reads, and with the dump changed before each read. Scripts run the built tool on dumps that are dense with markers, on ones that are cut, grown or overwritten as they're read, both named and on standard input, and on two of 8.9 GB, one of them with counters and flipped bits. The dense ones and the large ones are run with and without `--ends`. Speed and memory are measured by hand.

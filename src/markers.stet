@@ -109,6 +109,7 @@ fn Marker.is_too_close_to(self, other: Marker) -> Bool {
 
 pub type Problem =
   | bad_name
+  | name_like_bytes
   | no_bytes
   | bad_hex
   | bad_allowance
@@ -120,6 +121,7 @@ pub type Problem =
 fn Problem.message(self) -> Text {
   match self {
     :bad_name => "a name may have only ASCII letters, digits, '_', '-' and '.'"
+    :name_like_bytes => "the name could be read as bytes, so begin the line with one that can't"
     :no_bytes => "expected the marker's bytes after its name"
     :bad_hex => "expected two hex digits for each byte, or ?? for an open one"
     :bad_allowance => "an allowance has to be ~1, ~2 or ~3, as the line's last word"
@@ -213,6 +215,7 @@ fn parse_line(line: [u8]) -> Marker? fails Problem {
   first_word = try words.first()
   name = first_word.utf8() else fail :bad_name
   if not name.bytes.all(byte => name_bytes.has(byte)) { fail :bad_name }
+  if codec.from_hex(name) is not none { fail :name_like_bytes }  // It may have been left out.
 
   allowance = allowance_in(words[words.size - 1])
   var bytes = List<u8?>()

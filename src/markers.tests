@@ -9,15 +9,15 @@ test "names, hex in groups of any size, comments and blank lines" {
 
 const header_and_wear: List<Marker> = [
   Marker.exact("header", "HDR".bytes),
-  Marker.exact("ec", "WW".bytes),
+  Marker.exact("ec.1", "WW".bytes),
 ]
 
 test "a line that ends with just CR doesn't swallow the next one" {
-  expect parse("header 484452{each("", " # HDR")}\rec 5757\r") == header_and_wear
+  expect parse("header 484452{each("", " # HDR")}\rec.1 5757\r") == header_and_wear
 }
 
 test "a byte order mark isn't part of the first line" {
-  expect parse("\u{feff}{each("", "# Rev. B\n")}header 484452\nec 5757\n") == header_and_wear
+  expect parse("\u{feff}{each("", "# Rev. B\n")}header 484452\nec.1 5757\n") == header_and_wear
 }
 
 test "a mistake is reported with its line" {
@@ -130,8 +130,8 @@ test "however an editor saved a list, its markers and its line numbers are the o
   for i, line in lines {
     if not line.bytes.is_empty()
         and not written.any(earlier => earlier.bytes == line.bytes.map(byte => some(byte))) {
-      written.push(Marker.exact(i.hex(2), line.bytes))  // The name looks like a byte.
-      text.extend("{i.hex(2)} {codec.hex(line.bytes)}")
+      written.push(Marker.exact(i.hex(3), line.bytes))  // The name is nearly like bytes.
+      text.extend("{i.hex(3)} {codec.hex(line.bytes)}")
     }
 
     if line.comment is some(comment) {
@@ -170,7 +170,7 @@ test "a line that holds only a marker's bytes is never accepted" (
 test "a name is refused just if it's an even number of hex digits" {
   name = each("", "4", "E", "g", "4f", "c.", "bad", "C0fF") + each("0", "9", "a", "F", "G", "_")
   if name.size % 2 == 0 and name.bytes.all(byte => "0123456789abcdefABCDEF".bytes.has(byte)) {
-    expect parse("{name} 01") fails :bad_line(1, _)
+    expect parse("{name} 01") fails :bad_line(1, :name_like_bytes)
   } else {
     expect parse("{name} 01") == [Marker.exact(name, [1])]
   }
