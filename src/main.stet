@@ -31,6 +31,10 @@ Options is cli.Cli {
 // Totals are made in one place, which refuses a dump that's empty or has changed.
 claim never uses report.add_summary except [scan.Progress.finish]
 
+// No more than 100,000,000 bytes are ever read whole, or taken for a marker list.
+claim before io.read(_, max_bytes) { max_bytes <= 100_000_000 }
+claim before markers.parse(text) { text.size <= 100_000_000 }
+
 // The ways that a run can fail. Each one holds the message for the user.
 type Failure = partial_block(Text) | bad_input(Text) | lost_output(Text)
 
