@@ -20,7 +20,7 @@ Give it the page geometry, a marker list and the dump, or `-` to read standard i
       header 2
       wear 1
 
-`--pages` is the number of pages in a block. Each line of the marker list has a name, made of ASCII letters, digits, `_`, `-` and `.`, and then the marker's bytes in hex. A `#` starts a comment.
+`--pages` is the number of pages in a block. Each line of the marker list has a name, made of ASCII letters, digits, `_`, `-` and `.`, and then the marker's bytes in hex. A `#` starts a comment. A list of more than 100,000,000 bytes is refused as too large.
 
 A name can't be just an even number of hex digits, in either case, such as `48`, `4844` or `EC`. It could be read as bytes, so a line with no name would pass for another marker. `bad` and `ec.1` are good names.
 
@@ -96,6 +96,9 @@ Each part below is proved by itself. The code that connects them is only tested,
 - Both conversions, and the code that cuts out the spare bytes, give the same answers as the byte-by-byte walks in src/walk.stet.
 - An occurrence's end is the raw offset of the first data byte after it, however many spare areas it straddles. It's later than the start, and never in a spare area.
 
+**The marker list**
+- A list of more than 100,000,000 bytes is never parsed, and that limit is given to the call that reads it.
+
 **The search**
 - The dump is searched in pieces. If they're joined in order, each occurrence is found exactly once, with its own marker and data offset, and nothing else is found. An occurrence is any place where the data has room for the marker and is within its allowance. So one that crosses a spare area or the edge of a piece is found, and spare bytes never help to make one.
 - The open bytes and the number of flipped bits that come with each occurrence are those of the data at that place, so they never come from spare bytes.
@@ -122,6 +125,6 @@ Each part below is proved by itself. The code that connects them is only tested,
 ## What's only tested
 - The automaton, and which exact markers go to it. Tests compare it with a plain search.
 - The code in src/scan.stet, src/source.stet and src/main.stet that connects the proved parts: the number and sizes of a file's pieces, passing their results between cores and on to the census, waking a core that waits, reading a pipe, a device or a small file and keeping its pieces in order, noticing that a file has changed, ending the scan with its last block and its totals, writing the text out, and the exit codes.
-- That the options and the marker list are read as they're written, that a line with only a marker's bytes is refused, that markers are only refused as too close when they are, and which marker the message names.
+- That the options and the marker list are read as they're written, that a line with only a marker's bytes is refused, that a list is only refused as too large when it is, that markers are only refused as too close when they are, and which marker the message names.
 
 Tests compare the whole output with a slow model's on generated dumps and markers, with and without `??`, `~` and `--ends`, both in pieces of a few bytes and in pages of a real size, and run the cores in different orders, with failing reads, and with the dump changed before each read. Scripts run the built tool on dumps that are dense with markers, on ones that are cut, grown or overwritten as they're read, both named and on standard input, and on two of 8.9 GB, one of them with counters and flipped bits. The dense ones and the large ones are run with and without `--ends`. Speed and memory are measured by hand.

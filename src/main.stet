@@ -8,6 +8,9 @@ import ./report
 import ./scan { Job }
 import ./search { Finder }
 
+// This stops a dump that's given as the marker list from filling the memory.
+const max_list_bytes = 100_000_000
+
 // Lists the markers in each block of a raw flash dump, with their raw offsets.
 // Give - as the dump to read standard input.
 data Options {
@@ -42,7 +45,7 @@ fn prepare(options: Options) -> Job fails Failure {
   // The markers that are searched for are the ones that the report names.
   claim if succeeds { result.finder.markers == result.markers }
 
-  text = io.read(options.markers.path()) catch e { fail :bad_input("{e}") }
+  text = io.read(options.markers.path(), max_list_bytes) catch e { fail :bad_input("{e}") }
   listed = markers.parse(text) catch e { fail :bad_input("{options.markers.text()}: {e}") }
   finder = Finder.compile(listed)
     else fail :bad_input("{options.markers.text()}: the markers are too long to search for")
