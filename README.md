@@ -82,7 +82,7 @@ These times are on four cores with AVX-512, for the 9 GB dump that bench/make_lo
 
 All cores read a file, but only one at a time can read a pipe or a device, which is slower. So is a list with exact markers of under 4 or over 256 bytes, with many that are alike, or with many whose parts are common in the dump.
 
-Each marker with `??` or `~` is searched for by itself, and adds about 0.07 seconds on that dump, so 3,000 of them take some three minutes. They're slower if the dump is full of near misses: 50 phrases from the dump's own text took 7 seconds with `~1`, and 15 with `~3`.
+Each marker with `??` or `~` is searched for by itself, and adds about 0.07 seconds on that dump, so 3,000 of them take some three minutes. It makes no difference where the open bytes stand: 50 tags take as long with 4,080 of them before each as after. Such markers are slower if the dump is full of near misses: 50 phrases from the dump's own text took 7 seconds with `~1`, and 15 with `~3`.
 
 `--ends` makes no noticeable difference on that dump. Where an exact marker matches at every byte, the scan takes about half as long again.
 
@@ -127,4 +127,4 @@ Each part below is proved by itself. The code that connects them is only tested,
 - The code in src/scan.stet, src/source.stet and src/main.stet that connects the proved parts: the number and sizes of a file's pieces, passing their results between cores and on to the census, waking a core that waits, reading a pipe, a device or a small file and keeping its pieces in order, noticing that a file has changed, ending the scan with its last block and its totals, writing the text out, and the exit codes.
 - That the options and the marker list are read as they're written, that a line with only a marker's bytes is refused, that a list is only refused as too large when it is, that markers are only refused as too close when they are, and which marker the message names.
 
-Tests compare the whole output with a slow model's on generated dumps and markers, with and without `??`, `~` and `--ends`, both in pieces of a few bytes and in pages of a real size, and run the cores in different orders, with failing reads, and with the dump changed before each read. Scripts run the built tool on dumps that are dense with markers, on ones that are cut, grown or overwritten as they're read, both named and on standard input, and on two of 8.9 GB, one of them with counters and flipped bits. The dense ones and the large ones are run with and without `--ends`. Speed and memory are measured by hand.
+Tests compare the whole output with a slow model's on generated dumps and markers, with and without `??`, `~` and `--ends`, both in pieces of a few bytes and in pages of a real size, and run the cores in different orders, with failing reads, and with the dump changed before each read. Scripts run the built tool on dumps that are dense with markers, on ones that are cut, grown or overwritten as they're read, both named and on standard input, and on two of 8.9 GB, one of them with counters and flipped bits. The dense ones and the large ones are run with and without `--ends`. Scripts also try marker lists on each side of the size limit, and time lists with their open bytes in different places. Otherwise speed and memory are measured by hand.

@@ -20,7 +20,12 @@ const sample_count = 4
 // One of a marker's fixed bytes.
 data Sample { at: Size, value: u8 }
 
-pub type Probe { pub readonly marker: Marker, samples: [Sample; sample_count] }
+pub type Probe {
+  pub readonly marker: Marker,
+  fixed: List<Sample>,  // The search goes through just these, so it takes no time over open bytes.
+  samples: [Sample; sample_count],
+} where fixed.all(sample => sample.at < marker.bytes.size)
+  claim are_all_fixed(@fixed, @marker.bytes)
   claim every sample in @samples { sample.is_of(@marker.bytes) }
 
 // Each key is the marker's position in the list.
@@ -37,6 +42,7 @@ pub fn Probe.new(marker: Marker) -> Probe {
   var fixed = List<Sample>()
   for at, byte in marker.bytes {
     invariant every sample in fixed { sample.is_of(marker.bytes) }
+    invariant are_all_fixed(fixed, marker.bytes[..at])
 
     if byte is some(value) { fixed.push(Sample { at, value }) }
   }
@@ -47,7 +53,7 @@ pub fn Probe.new(marker: Marker) -> Probe {
       fixed.min_by(sample => cost_of(sample, samples[..i])) else panic("one byte is fixed")
   }
 
-  Probe { marker, samples }
+  Probe { marker, fixed, samples }
 }
 
 // This only affects the speed.
@@ -98,7 +104,18 @@ pub fn find_all(probes: Probes, text: [u8], edit hits: List<Hit>) {
 fn Probe.is_at(self, text: [u8], start: Size) -> Bool {
   claim result == @marker.occurs_at(text, start)
 
-  text.slice(start, start + @marker.bytes.size) is some(found) and @marker.flips(found) is not none
+  found = text.slice(start, start + @marker.bytes.size) else return false
+  var flips = 0
+  for i, sample in @fixed {
+    invariant flips == flips_at(@fixed[..i], text, start) and flips <= @marker.allowance
+
+    flips += (sample.value ^ found[sample.at]).count_ones()
+    proof flips_only_grow(self, i + 1, text, start)
+    if flips > @marker.allowance { return false }
+  }
+
+  proof flips_only_grow(self, @fixed.size, text, start)
+  true
 }
 
 // Adds the occurrences that start in `from..to`.
@@ -136,7 +153,7 @@ fn Probe.find_in_group(self, number: Size, text: [u8], from: Size, to: Size, edi
     }
 
     row_start = from + masks.first_set_bit(rows) * row_size
-    add_hits(edit hits, number, row_start, match_row(@marker, text, row_start))
+    add_hits(edit hits, number, row_start, @match_row(text, row_start))
     rows = masks.clear_first_set_bit(rows)
   }
 
@@ -226,38 +243,44 @@ simd fn Probe.pick_rows(self, text: [u8], from: Size, row_count: Size) -> u64 {
 }
 
 // Returns a bit for each of the row's starts, which is set if the marker occurs there.
-simd fn match_row(marker: Marker, text: [u8], row_start: Size) -> u64 {
-  require row_start + row_size - 1 + marker.bytes.size <= text.size
-  claim every k in 0..row_size { has_bit(result, k) == marker.occurs_at(text, row_start + k) }
+simd fn Probe.match_row(self, text: [u8], row_start: Size) -> u64 {
+  require row_start + row_size - 1 + @marker.bytes.size <= text.size
+  claim every k in 0..row_size { has_bit(result, k) == @marker.occurs_at(text, row_start + k) }
 
-  allowance = u8(marker.allowance)
+  allowance = u8(@marker.allowance)
   var flips = [u8(0); row_size]
-  for at, byte in marker.bytes {
+  for i, sample in @fixed {
     invariant every k in 0..row_size {
-      flips[k] == min(flips_so_far(marker.bytes, at, text, row_start + k), marker.allowance + 1)
+      flips[k] == min(flips_at(@fixed[..i], text, row_start + k), @marker.allowance + 1)
     }
 
     prove every k in 0..row_size {
-      flips_so_far(marker.bytes, at + 1, text, row_start + k)
-        == flips_so_far(marker.bytes, at, text, row_start + k)
-          + if byte is some(own) { (own ^ text[row_start + at + k]).count_ones() } else { 0 }
+      flips_at(@fixed[..i + 1], text, row_start + k)
+        == flips_at(@fixed[..i], text, row_start + k)
+          + (sample.value ^ text[row_start + sample.at + k]).count_ones()
     }
 
-    fixed = byte else continue
-    found = text[row_start + at..][..row_size]
+    found = text[row_start + sample.at..][..row_size]
 
     // A count stops just past the allowance, so that it fits in a byte.
     for k in 0..row_size {
-      flips[k] = min(flips[k] + u8.wrap((fixed ^ found[k]).count_ones()), allowance + 1)
+      flips[k] = min(flips[k] + u8.wrap((sample.value ^ found[k]).count_ones()), allowance + 1)
     }
 
-    if masks.bitmask_x64(k => flips[k] <= allowance) == 0 {
-      prove every k in 0..row_size { not marker.occurs_at(text, row_start + k) } by {
-        flips_only_grow(marker.bytes, at + 1, text, row_start + k)
+    // It's hard for the processor to guess when to give up, so trying after each byte is slower.
+    if i % 4 == 3 and masks.bitmask_x64(k => flips[k] <= allowance) == 0 {
+      prove every k in 0..row_size { not @marker.occurs_at(text, row_start + k) } by {
+        flips_only_grow(self, i + 1, text, row_start + k)
       }
 
       return 0
     }
+  }
+
+  prove every k in 0..row_size {
+    @marker.occurs_at(text, row_start + k) == (flips[k] <= allowance)
+  } by {
+    flips_only_grow(self, @fixed.size, text, row_start + k)
   }
 
   masks.bitmask_x64(k => flips[k] <= allowance)

@@ -1,4 +1,5 @@
 import random
+import ./markers { Flips }
 import ./samples { Alphabet }
 import ./search { Finder }
 
@@ -93,4 +94,20 @@ test "256 flipped bits aren't taken for none" {
   text[50..54].copy_from("WEAR")
   bytes: List<u8?> = concat(["WEAR", List.filled(32, u8(0))]).map(byte => some(byte))
   expect hits_in(text, [Marker { name: "m", bytes, allowance: 3 }]) == []
+}
+
+test "wherever a long run of open bytes stands, the search gives what a plain one does" (
+  seed: u16,
+  alphabet: Alphabet,
+  allowance: Flips,
+) {
+  var rng = random.new(seed)
+  pattern = samples.patterns(edit rng, alphabet, 1, 1)[0]
+  (at, run) = (rng.below(pattern.size + 1), List<u8?>.filled(rng.below(300), none))
+  fixed = Marker.exact("m", pattern).bytes
+  markers = [Marker { name: "m", bytes: fixed[..at] + run + fixed[at..], allowance }]
+  written = pattern[..at] + samples.bytes_from(edit rng, alphabet, run.size) + pattern[at..]
+  size = rng.below(1000)
+  text = samples.stream(edit rng, alphabet, [written], size)
+  expect hits_in(text, markers) == plain_hits(text, markers)
 }

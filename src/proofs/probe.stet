@@ -60,17 +60,33 @@ proof fn is_safe_to_skip(probe: Probe, text: [u8], start: Int) {
   }
 }
 
-// The flipped bits in the marker's first `count` bytes, if it's at `start`.
-spec fn flips_so_far(bytes: [u8?], count: Int, text: [u8], start: Int) -> Int {
-  opaque
-  if not (0 <= count <= bytes.size and 0 <= start <= text.size - bytes.size) { return 0 }
-  flips_in(bytes[..count], text[start..start + bytes.size])
+// The flipped bits in these of a marker's fixed bytes, if it's at `start`.
+spec fn flips_at(fixed: [Sample], text: [u8], start: Int) -> Int {
+  claim result >= 0
+
+  last = fixed.last() else return 0
+  flips_at(fixed[..fixed.size - 1], text, start)
+    + if text.get(start + last.at) is some(found) { (last.value ^ found).count_ones() } else { 0 }
 }
 
-proof fn flips_only_grow(bytes: [u8?], count: Int, text: [u8], start: Int) {
-  require 0 <= count <= bytes.size, 0 <= start <= text.size - bytes.size
-  decreases bytes.size - count
-  claim flips_so_far(bytes, count, text, start) <= flips_in(bytes, text[start..start + bytes.size])
+// Whether they have just the flipped bits that the whole marker has, wherever it's placed.
+spec fn are_all_fixed(fixed: [Sample], bytes: [u8?]) -> Bool {
+  every text: List<u8> {
+    every start in 0..=text.size - bytes.size {
+      flips_at(fixed, text, start) == flips_in(bytes, text[start..start + bytes.size])
+    }
+  }
+}
 
-  if count < bytes.size { flips_only_grow(bytes, count + 1, text, start) }
+proof fn flips_only_grow(probe: Probe, count: Int, text: [u8], start: Int) {
+  bytes = probe.marker.bytes
+
+  require 0 <= count <= probe.fixed.size, 0 <= start <= text.size - bytes.size
+  decreases probe.fixed.size - count
+
+  claim flips_at(probe.fixed[..count], text, start)
+    <= flips_in(bytes, text[start..start + bytes.size])
+  claim flips_at(probe.fixed, text, start) == flips_in(bytes, text[start..start + bytes.size])
+
+  if count < probe.fixed.size { flips_only_grow(probe, count + 1, text, start) }
 }
