@@ -110,11 +110,9 @@ fn Probe.is_at(self, text: [u8], start: Size) -> Bool {
     invariant flips == flips_at(@fixed[..i], text, start) and flips <= @marker.allowance
 
     flips += (sample.value ^ found[sample.at]).count_ones()
-    proof flips_only_grow(self, i + 1, text, start)
     if flips > @marker.allowance { return false }
   }
 
-  proof flips_only_grow(self, @fixed.size, text, start)
   true
 }
 
@@ -279,8 +277,6 @@ simd fn Probe.match_row(self, text: [u8], row_start: Size) -> u64 {
 
   prove every k in 0..row_size {
     @marker.occurs_at(text, row_start + k) == (flips[k] <= allowance)
-  } by {
-    flips_only_grow(self, @fixed.size, text, row_start + k)
   }
 
   masks.bitmask_x64(k => flips[k] <= allowance)

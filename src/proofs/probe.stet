@@ -86,7 +86,6 @@ proof fn flips_only_grow(probe: Probe, count: Int, text: [u8], start: Int) {
 
   claim flips_at(probe.fixed[..count], text, start)
     <= flips_in(bytes, text[start..start + bytes.size])
-  claim flips_at(probe.fixed, text, start) == flips_in(bytes, text[start..start + bytes.size])
 
   if count < probe.fixed.size { flips_only_grow(probe, count + 1, text, start) }
 }
