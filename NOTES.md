@@ -1,7 +1,7 @@
 # Notes
 
 ## Open questions about the spec
-- Where does a marker end if its last byte is a page's last data byte? The ticket for `--ends` says "just past the marker's last byte", which would be the first spare byte. But SPEC.md and rule 1 say that no reported offset is in a spare area, and the record doesn't go on there. So the end is the next page's first byte. None of the ticket's cases has such a marker. If you want the spare byte, rule 1 and SPEC.md need an exception for ends.
+None.
 
 ## Rules that must always hold
 1. An offset that I'm given, whether a start or an end, never points into a spare area.
@@ -20,12 +20,11 @@
 ## Other rules
 **The dump**
 - A page may have no spare bytes.
-- The dump starts at the first byte of block 0. On standard input, that's where the reading starts, and offsets count from there.
+- The dump starts at the first byte of block 0.
 - A dump that isn't a whole number of blocks is still scanned and printed in full, and then the tool warns and exits with 1.
 - A dump with no bytes is refused with 2 and no output, from any source. So is standard input that's already been read to its end.
-- The chip's size isn't given. So a dump that's cut just where a block ends is complete and exits with 0.
 - If the dump's file changes during the scan, even by growing, the tool prints no totals and exits with 2. It has changed if its size or its modification time isn't what it was when it was opened. Renaming it or removing it isn't a change.
-- If standard input is partly read or open for writing too, its file is checked through /dev/stdin. If the system refuses that, the tool exits with 2. On a system with no /dev/stdin, it's read unchecked, like a pipe.
+- If standard input is partly read or open for writing too, its file is checked through /dev/stdin. If the system refuses that, the tool exits with 2.
 - Each byte is read once, but neighboring pieces of a file may be read at the same time. A pipe or a device is read strictly in order.
 
 **The marker list**

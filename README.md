@@ -7,7 +7,7 @@ Build it as out/census:
 
     stet release -o out/census
 
-Give it the page geometry, a marker list and the dump, or `-` to read standard input. In this toy dump, a page has 4 data bytes and 2 spare bytes, and the second `HDR` straddles a spare area:
+Give it the page geometry, a marker list and the dump, or `-` to read standard input, whose offsets count from where the reading starts. In this toy dump, a page has 4 data bytes and 2 spare bytes, and the second `HDR` straddles a spare area:
 
     $ printf 'header 48 44 52  # HDR\nwear 5757\n' > markers.txt
     $ printf 'HDRH..DR....WW..........' > dump.bin
@@ -32,6 +32,12 @@ Every block is listed. Under it is each marker that it holds, in the order of th
 | 1 | The census is complete, but the dump ends inside a block. Check the geometry. |
 | 2 | An option or the marker list is wrong, a file can't be read, the dump is empty, or its file changed during the scan. No totals are printed. |
 | 3 | The output couldn't be written. |
+
+## Limits
+- A dump that's cut just where a block ends counts as complete, since the chip's size isn't given. Check the number of blocks in the total.
+- A change that keeps the dump's size and modification time goes unnoticed. So does any change to standard input that's partly read or open for writing too, on a system with no /dev/stdin.
+- If one read of the dump's file stalls for over 30 seconds, as on a failing disk, the scan ends with "it's busy" and exit code 2. A pipe has no such limit.
+- One page-long marker that's nearly blank, with an allowance, can take minutes. An example is 4,092 `ff` bytes and then `fe fe fe fe ~1`, on a 9 GB dump with erased blocks.
 
 ## Counters and flipped bits
 In place of a byte, `??` is an open byte, which matches any data byte. A marker needs at least one byte that's fixed. A last word of `~1`, `~2` or `~3` allows that many flipped bits in all of its fixed bytes together:

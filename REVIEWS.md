@@ -1,4 +1,5 @@
 # Reviews
+The owner has decided all eight points below. README.md and NOTES.md say what holds now.
 
 ## 2027-01-07, at a5e736a (after `--ends`)
 **No bug was found.**
