@@ -391,3 +391,70 @@ test "the help mentions --ends, which takes no value" with scenarios {
     expect result.exit_code == 2 and result.stdout == ""
   })
 }
+
+test "a page may have no spare bytes" with scenarios {
+  list = "header 484452\nwear 5757\n"
+  result = census_of("--data 4 --spare 0 --pages 2", list, "HDR...HDRWW.....")
+  expect result.exit_code == 0 and result.stdout == """
+    block 0 at 0x0: 2 markers
+      header 2: 0x0 0x6
+    block 1 at 0x8: 1 marker
+      wear 1: 0x9
+    total: 3 markers in 2 blocks
+      header 2
+      wear 1
+
+    """
+}
+
+// The first WEAR and the last BLKH each run into a spare area, so neither is one.
+test "in pages much longer than the markers, spare bytes are still skipped" with scenarios {
+  pages = [
+    "BLKH{".".repeat(58)}WEAR",
+    "xx{".".repeat(61)}Bzz",
+    "LKH{".".repeat(57)}WEARBL",
+    "KH{".".repeat(62)}zz",
+  ]
+
+  result = census_of("-d 64 -s 2 -p 2", "header 424c4b48\nwear 57454152\n", pages.join(""))
+  expect result.exit_code == 0 and result.stdout == """
+    block 0 at 0x0: 2 markers
+      header 2: 0x0 0x81
+    block 1 at 0x84: 1 marker
+      wear 1: 0xc0
+    total: 3 markers in 2 blocks
+      header 2
+      wear 1
+
+    """
+}
+
+test "a list may have a byte order mark, tabs and any line ends" with scenarios {
+  list = "\u{feff}# Rev. B\r\nlog\t4C4f 47  # LOG\rbad-block 42\r\n\r\n"
+  result = census_of("-d 4 -s 2 -p 2", list, "B.LOxxG..Bxx")
+  expect result.exit_code == 0 and result.stdout == """
+    block 0 at 0x0: 3 markers
+      log 1: 0x2
+      bad-block 2: 0x0 0x9
+    total: 3 markers in 1 block
+      log 1
+      bad-block 2
+
+    """
+}
+
+test "a list is refused if it repeats itself, has no marker or has half an open byte"
+    with scenarios {
+  (list, message) = each(
+    ("header 484452\nwear 5757\nheader 4c4f47\n", "line 3: an earlier marker has the same name"),
+    ("header 484452\nagain 48 44 52\n", "line 2: an earlier marker has the same bytes: header"),
+    ("# header 484452\n\n", "there are no markers"),
+    (
+      "header 484452\nwear 5757 4?\n",
+      "line 2: expected two hex digits for each byte, or ?? for an open one",
+    ),
+  )
+
+  expect census_of("-d 4 -s 2 -p 2", list, each("HDR.xx....xx", "HDR.xxWWA.xx"))
+    == CommandResult { exit_code: 2, stderr: "census: list: {message}\n" }
+}
