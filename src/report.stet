@@ -2,9 +2,10 @@
 part proofs/report
 
 import ./census { Block, Sighting, Totals, is_in_order }
+import ./context { Context }
 import ./geometry { Geometry, block_start, end_of }
 import ./markers { Marker }
-import ./readings { BySighting, Reading }
+import ./readings { Reading }
 import ./wording {
   block_text, counted, damaged_text, end_text, open_text, reading_text, hex_digit, in_hex,
   marker_line, marker_lines, offset_text, offsets_text, sightings_of, summary_text, total_lines,
@@ -12,102 +13,77 @@ import ./wording {
 
 // Adds a heading for each block, and under it a line for each marker that it holds, in the order of
 // the marker list.
-pub fn add_blocks(
-  edit out: List<u8>,
-  geometry: Geometry,
-  shows_ends: Bool,
-  markers: [Marker],
-  readings: BySighting,
-  take complete: List<Block>,
-) {
+pub fn add_blocks(edit out: List<u8>, context: Context, take complete: List<Block>) {
   proved require every block in complete { is_in_order(block.sightings) }
-  claim out
-    == old out
-      + complete.flat_map(block => block_text(geometry, shows_ends, markers, readings, block))
+  claim out == old out + complete.flat_map(block => block_text(context, block))
 
   for i, edit block in complete {
-    invariant out
-      == old out + (old complete)[..i].flat_map(
-        done => block_text(geometry, shows_ends, markers, readings, done)
-      )
+    invariant out == old out + (old complete)[..i].flat_map(done => block_text(context, done))
 
     spec (earlier, unsorted) = (out, block)
     out.extend("block ")
     out.extend_number(block.number, 10)
     out.extend(" at")
-    add_offset(edit out, block_start(geometry, block.number))
+    add_offset(edit out, block_start(context.geometry, block.number))
     out.extend(": ")
     add_counted(edit out, block.sightings.size, "marker")
     out.push('\n')
 
     // The sort is stable, so each marker's offsets stay in order.
     block.sightings.sort_by_int(sighting => sighting.marker)
-    proof same_lines(
-      geometry, shows_ends, markers, readings, block.sightings, unsorted.sightings, markers.size,
-    )
-    add_sightings(edit out, geometry, shows_ends, markers, readings, block.sightings)
-    prove out == earlier + block_text(geometry, shows_ends, markers, readings, unsorted)
+    proof same_lines(context, block.sightings, unsorted.sightings, context.markers.size)
+    add_sightings(edit out, context, block.sightings)
+    prove out == earlier + block_text(context, unsorted)
   }
 }
 
-fn add_sightings(
-  edit out: List<u8>,
-  geometry: Geometry,
-  shows_ends: Bool,
-  markers: [Marker],
-  readings: BySighting,
-  sightings: [Sighting],
-) {
+fn add_sightings(edit out: List<u8>, context: Context, sightings: [Sighting]) {
   proved require sightings.sorted((a, b) => a.marker < b.marker)
-  claim out
-    == old out + marker_lines(geometry, shows_ends, markers, readings, sightings, markers.size)
+  claim out == old out + marker_lines(context, sightings, context.markers.size)
 
   var start: Size = 0
   spec var next = 0  // The first marker that hasn't had its turn.
   while start < sightings.size {
     invariant every i, sighting in sightings { (i < start) == (sighting.marker < next) }
-    invariant out
-      == old out + marker_lines(geometry, shows_ends, markers, readings, sightings, next)
+    invariant out == old out + marker_lines(context, sightings, next)
 
     marker = sightings[start].marker
     var end = start + 1
     while end < sightings.size and sightings[end].marker == marker { end += 1 }
 
     out.extend("  ")
-    out.extend(markers[marker].name)
+    out.extend(context.markers[marker].name)
     out.push(' ')
     out.extend_number(end - start, 10)
     out.push(':')
-    add_offsets(edit out, geometry, shows_ends, markers[marker], readings, sightings[start..end])
+    add_offsets(edit out, context, context.markers[marker], sightings[start..end])
     out.push('\n')
-    proof no_lines(geometry, shows_ends, markers, readings, sightings, next, marker)
+    proof no_lines(context, sightings, next, marker)
     proof run_of_marker(sightings, marker, start, end)
     spec next = marker + 1
     start = end
   }
 
-  proof no_lines(geometry, shows_ends, markers, readings, sightings, next, markers.size)
+  proof no_lines(context, sightings, next, context.markers.size)
 }
 
-inline fn add_offsets(
-  edit out: List<u8>,
-  geometry: Geometry,
-  shows_ends: Bool,
-  marker: Marker,
-  readings: BySighting,
-  own: [Sighting],
-) {
-  claim out == old out + offsets_text(geometry, shows_ends, marker, readings, own)
+inline fn add_offsets(edit out: List<u8>, context: Context, marker: Marker, own: [Sighting]) {
+  claim out == old out + offsets_text(context, marker, own)
 
-  if readings.is_empty() and not shows_ends {
+  // An exact marker may match at every byte. If nothing can follow an offset, a loop that doesn't
+  // ask is faster.
+  if context.readings.is_empty() and not context.shows_ends {
     for sighting in own { add_offset(edit out, sighting.raw_offset) }
     return
   }
 
   for sighting in own {
     add_offset(edit out, sighting.raw_offset)
-    if shows_ends { add_end(edit out, geometry, marker, sighting.raw_offset) }
-    if readings.get(sighting) is some(reading) { add_reading(edit out, marker, reading) }
+    if context.shows_ends {
+      add_end(edit out, context.geometry, marker, sighting.raw_offset)
+    }
+
+    if context.readings.get(sighting) is some(reading) { add_reading(edit out, marker, reading) }
   }
 }
 

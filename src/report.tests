@@ -1,5 +1,5 @@
 import ./census { Census }
-import ./readings { Readings }
+import ./readings { BySighting, Readings }
 import ./search { Batch, Hit }
 
 const typical = Geometry { data_size: 2048, spare_size: 64, pages_per_block: 64 }
@@ -8,7 +8,8 @@ const listed: List<Marker> = ["header", "bad", "wear"].map(name => Marker.exact(
 
 fn blocks(geometry: Geometry, markers: [Marker], take complete: List<Block>) -> Text {
   var out = List<u8>()
-  add_blocks(edit out, geometry, false, markers, Map(), complete)
+  readings = BySighting()
+  add_blocks(edit out, Context { geometry, markers, readings, shows_ends: false }, complete)
   out.utf8_lossy()
 }
 
@@ -83,7 +84,14 @@ test "an offset has its own open bytes and flips, and a marker with an allowance
   var census = Census.new(typical, markers.size), readings = Readings.new(typical, markers.size)
   var out = List<u8>()
   readings.add(batch)
-  add_blocks(edit out, typical, false, markers, readings.by_sighting, census.add(batch))
+  context = Context {
+    geometry: typical,
+    markers,
+    readings: readings.by_sighting,
+    shows_ends: false,
+  }
+
+  add_blocks(edit out, context, census.add(batch))
   add_summary(edit out, markers, census.finish().1, readings.damaged)
   expect out.utf8_lossy() == """
     block 0 at 0x0: 5 markers

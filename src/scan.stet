@@ -4,6 +4,7 @@ import cores
 import io
 import tasks
 import ./census { Census }
+import ./context { Context }
 import ./geometry { Geometry, Positive, block_of, data_in }
 import ./markers { Marker }
 import ./readings { Readings }
@@ -20,6 +21,18 @@ pub data Job {
   finder: Finder,
   piece_size: Positive,
   shows_ends: Bool,
+}
+
+fn Job.context(self, readings: Readings) -> Context {
+  claim result.geometry == @geometry and result.shows_ends == @shows_ends
+  claim result.markers == @markers and identical(result.readings, readings.by_sighting)
+
+  Context {
+    geometry: @geometry,
+    markers: @markers,
+    readings: readings.by_sighting,
+    shows_ends: @shows_ends,
+  }
 }
 
 pub type ScanError = empty_dump | read_failed(io.Error) | write_failed(io.Error)
@@ -218,7 +231,7 @@ fn Progress.count_hits(edit self, job: Job) {
   // The text for each block is added once, as the census hands it over.
   claim @unwritten
     == old @unwritten + @census.returned[old @census.returned.size..].flat_map(
-      block => block_text(job.geometry, job.shows_ends, job.markers, @readings.by_sighting, block)
+      block => block_text(job.context(@readings), block)
     )
 
   // The readings of those blocks are still there.
@@ -228,14 +241,7 @@ fn Progress.count_hits(edit self, job: Job) {
   batch = @so_far.take_batch()
   complete = @census.add(batch)
   @readings.add(batch)
-  report.add_blocks(
-    edit @unwritten,
-    job.geometry,
-    job.shows_ends,
-    job.markers,
-    @readings.by_sighting,
-    complete,
-  )
+  report.add_blocks(edit @unwritten, job.context(@readings), complete)
 }
 
 fn Progress.flush(edit self) fails ScanError {
@@ -263,14 +269,7 @@ fn Progress.finish(take self, job: Job, source: Source) fails ScanError {
   @count_the_rest(job)
   if @census.searched == 0 { fail :empty_dump }
   (last_blocks, totals) = @census.finish()
-  report.add_blocks(
-    edit @unwritten,
-    job.geometry,
-    job.shows_ends,
-    job.markers,
-    @readings.by_sighting,
-    last_blocks,
-  )
+  report.add_blocks(edit @unwritten, job.context(@readings), last_blocks)
   report.add_summary(edit @unwritten, job.markers, totals, @readings.damaged)
   print(@unwritten)
 }

@@ -2,17 +2,13 @@
 part proofs/wording
 
 import ./census { Block, Sighting, Totals }
+import ./context { Context }
 import ./geometry { Geometry, raw_end_of }
 import ./markers { Marker }
-import ./readings { BySighting, Reading }
+import ./readings { Reading }
 
-pub spec fn block_text(
-  geometry: Geometry,
-  shows_ends: Bool,
-  markers: [Marker],
-  readings: BySighting,
-  block: Block,
-) -> [u8] {
+pub spec fn block_text(context: Context, block: Block) -> [u8] {
+  geometry = context.geometry
   start = block.number * geometry.pages_per_block * (geometry.data_size + geometry.spare_size)
   "block "
     + signed_decimal(block.number)
@@ -21,56 +17,37 @@ pub spec fn block_text(
     + ": "
     + counted(block.sightings.size, "marker")
     + "\n"
-    + marker_lines(geometry, shows_ends, markers, readings, block.sightings, markers.size)
+    + marker_lines(context, block.sightings, context.markers.size)
 }
 
 // The lines for the first `count` markers in the list.
-pub spec fn marker_lines(
-  geometry: Geometry,
-  shows_ends: Bool,
-  markers: [Marker],
-  readings: BySighting,
-  sightings: [Sighting],
-  count: Int,
-) -> [u8] {
-  listed = markers.get(count - 1) else return []
-  marker_lines(geometry, shows_ends, markers, readings, sightings, count - 1)
-    + marker_line(geometry, shows_ends, listed, readings, sightings_of(sightings, count - 1))
+pub spec fn marker_lines(context: Context, sightings: [Sighting], count: Int) -> [u8] {
+  listed = context.markers.get(count - 1) else return []
+  marker_lines(context, sightings, count - 1)
+    + marker_line(context, listed, sightings_of(sightings, count - 1))
 }
 
 pub spec fn sightings_of(sightings: [Sighting], marker: Int) -> [Sighting] {
   sightings.filter(sighting => sighting.marker == marker)
 }
 
-pub spec fn marker_line(
-  geometry: Geometry,
-  shows_ends: Bool,
-  marker: Marker,
-  readings: BySighting,
-  own: [Sighting],
-) -> [u8] {
+pub spec fn marker_line(context: Context, marker: Marker, own: [Sighting]) -> [u8] {
   if own.is_empty() { return [] }
   "  "
     + marker.name
     + " "
     + signed_decimal(own.size)
     + ":"
-    + offsets_text(geometry, shows_ends, marker, readings, own)
+    + offsets_text(context, marker, own)
     + "\n"
 }
 
-pub spec fn offsets_text(
-  geometry: Geometry,
-  shows_ends: Bool,
-  marker: Marker,
-  readings: BySighting,
-  own: [Sighting],
-) -> [u8] {
-  own.flat_map(
-    sighting => offset_text(sighting.raw_offset)
-      + (if shows_ends { end_text(geometry, marker, sighting.raw_offset) } else { [] })
-      + reading_text(marker, readings.get(sighting))
-  )
+pub spec fn offsets_text(context: Context, marker: Marker, own: [Sighting]) -> [u8] {
+  own.flat_map(sighting => {
+    start = sighting.raw_offset
+    end = if context.shows_ends { end_text(context.geometry, marker, start) } else { [] }
+    offset_text(start) + end + reading_text(marker, context.readings.get(sighting))
+  })
 }
 
 pub spec fn end_text(geometry: Geometry, marker: Marker, start: Int) -> [u8] {
@@ -177,21 +154,21 @@ spec fn differ_by_ends(with_ends: [u8], plain: [u8]) -> Bool {
   place_after(with_ends) is :before_colon and without_ends(with_ends) == plain
 }
 
-// That holds of two empty texts. If it holds of the census so far, it does after the next block.
-pub proof fn block_differs_by_ends(
-  with_ends: [u8],
-  plain: [u8],
-  geometry: Geometry,
-  markers: [Marker],
-  readings: BySighting,
-  block: Block,
-) {
-  require differ_by_ends(with_ends, plain), every marker in markers { not marker.name.has(':') }
+spec fn ends_shown(context: Context) -> Context { Context { ..context, shows_ends: true } }
+
+spec fn ends_hidden(context: Context) -> Context { Context { ..context, shows_ends: false } }
+
+// `differ_by_ends` holds of two empty texts. If it holds of the census so far, it does after the
+// next block.
+pub proof fn block_differs_by_ends(with_ends: [u8], plain: [u8], context: Context, block: Block) {
+  require differ_by_ends(with_ends, plain),
+    every marker in context.markers { not marker.name.has(':') }
   claim differ_by_ends(
-    with_ends + block_text(geometry, true, markers, readings, block),
-    plain + block_text(geometry, false, markers, readings, block),
+    with_ends + block_text(ends_shown(context), block),
+    plain + block_text(ends_hidden(context), block),
   )
 
+  geometry = context.geometry
   start = block.number * geometry.pages_per_block * (geometry.data_size + geometry.spare_size)
   heading = "block "
     + signed_decimal(block.number)
@@ -201,14 +178,7 @@ pub proof fn block_differs_by_ends(
     + counted(block.sightings.size, "marker")
   only_hex(start)
   keeps_line(with_ends, heading)
-  lines_differ(
-    with_ends + heading + "\n",
-    geometry,
-    markers,
-    readings,
-    block.sightings,
-    markers.size,
-  )
+  lines_differ(with_ends + heading + "\n", context, block.sightings, context.markers.size)
 }
 
 // And after the totals, which are the same either way.

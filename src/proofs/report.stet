@@ -63,43 +63,23 @@ proof fn sort_keeps_sightings(sorted: [Sighting], unsorted: [Sighting], marker: 
   )
 }
 
-proof fn same_lines(
-  geometry: Geometry,
-  shows_ends: Bool,
-  markers: [Marker],
-  readings: BySighting,
-  sorted: [Sighting],
-  unsorted: [Sighting],
-  count: Int,
-) {
+proof fn same_lines(context: Context, sorted: [Sighting], unsorted: [Sighting], count: Int) {
   require keeps_ties(sorted, unsorted, (a, b) => a.marker < b.marker), is_in_order(unsorted)
-  claim marker_lines(geometry, shows_ends, markers, readings, sorted, count)
-    == marker_lines(geometry, shows_ends, markers, readings, unsorted, count)
+  claim marker_lines(context, sorted, count) == marker_lines(context, unsorted, count)
 
   if count > 0 {
-    same_lines(geometry, shows_ends, markers, readings, sorted, unsorted, count - 1)
+    same_lines(context, sorted, unsorted, count - 1)
     sort_keeps_sightings(sorted, unsorted, count - 1)
   }
 }
 
-proof fn no_lines(
-  geometry: Geometry,
-  shows_ends: Bool,
-  markers: [Marker],
-  readings: BySighting,
-  sightings: [Sighting],
-  from: Int,
-  to: Int,
-) {
-  require 0 <= from <= to <= markers.size,
+proof fn no_lines(context: Context, sightings: [Sighting], from: Int, to: Int) {
+  require 0 <= from <= to <= context.markers.size,
     every sighting in sightings { not (from <= sighting.marker < to) }
   decreases to - from
-  claim marker_lines(geometry, shows_ends, markers, readings, sightings, to)
-    == marker_lines(geometry, shows_ends, markers, readings, sightings, from)
+  claim marker_lines(context, sightings, to) == marker_lines(context, sightings, from)
 
-  if from < to {
-    no_lines(geometry, shows_ends, markers, readings, sightings, from, to - 1)
-  }
+  if from < to { no_lines(context, sightings, from, to - 1) }
 }
 
 proof fn run_of_marker(sightings: [Sighting], marker: Int, start: Int, end: Int) {

@@ -81,68 +81,55 @@ proof fn occurrence_differs(
   keeps_plain(earlier + offset + end, rest)
 }
 
-proof fn offsets_differ(
-  earlier: [u8],
-  geometry: Geometry,
-  marker: Marker,
-  readings: BySighting,
-  own: [Sighting],
-) {
-  text = earlier + offsets_text(geometry, true, marker, readings, own)
+proof fn offsets_differ(earlier: [u8], context: Context, marker: Marker, own: [Sighting]) {
+  text = earlier + offsets_text(ends_shown(context), marker, own)
 
   require place_after(earlier) is :after_colon
   decreases own.size
 
   claim without_ends(text)
-    == without_ends(earlier) + offsets_text(geometry, false, marker, readings, own)
+    == without_ends(earlier) + offsets_text(ends_hidden(context), marker, own)
   claim place_after(text) is not :before_colon
 
   if own.last() is some(last) {
     others = own[..own.size - 1]
-    offsets_differ(earlier, geometry, marker, readings, others)
-    so_far = earlier + offsets_text(geometry, true, marker, readings, others)
-    occurrence_differs(so_far, geometry, marker, last.raw_offset, readings.get(last))
+    offsets_differ(earlier, context, marker, others)
+    so_far = earlier + offsets_text(ends_shown(context), marker, others)
+    occurrence_differs(
+      so_far,
+      context.geometry,
+      marker,
+      last.raw_offset,
+      context.readings.get(last),
+    )
   }
 }
 
-proof fn line_differs(
-  earlier: [u8],
-  geometry: Geometry,
-  marker: Marker,
-  readings: BySighting,
-  own: [Sighting],
-) {
+proof fn line_differs(earlier: [u8], context: Context, marker: Marker, own: [Sighting]) {
   require place_after(earlier) is :before_colon, not marker.name.has(':')
   claim differ_by_ends(
-    earlier + marker_line(geometry, true, marker, readings, own),
-    without_ends(earlier) + marker_line(geometry, false, marker, readings, own),
+    earlier + marker_line(ends_shown(context), marker, own),
+    without_ends(earlier) + marker_line(ends_hidden(context), marker, own),
   )
 
   label = "  " + marker.name + " " + signed_decimal(own.size)
   keeps_name(earlier, label)
-  offsets_differ(earlier + label + ":", geometry, marker, readings, own)
+  offsets_differ(earlier + label + ":", context, marker, own)
 }
 
-proof fn lines_differ(
-  earlier: [u8],
-  geometry: Geometry,
-  markers: [Marker],
-  readings: BySighting,
-  sightings: [Sighting],
-  count: Int,
-) {
+proof fn lines_differ(earlier: [u8], context: Context, sightings: [Sighting], count: Int) {
   require place_after(earlier) is :before_colon,
-    every marker in markers { not marker.name.has(':') }
+    every marker in context.markers { not marker.name.has(':') }
   decreases count
   claim differ_by_ends(
-    earlier + marker_lines(geometry, true, markers, readings, sightings, count),
-    without_ends(earlier) + marker_lines(geometry, false, markers, readings, sightings, count),
+    earlier + marker_lines(ends_shown(context), sightings, count),
+    without_ends(earlier) + marker_lines(ends_hidden(context), sightings, count),
   )
 
-  if markers.get(count - 1) is some(listed) {
-    lines_differ(earlier, geometry, markers, readings, sightings, count - 1)
-    so_far = earlier + marker_lines(geometry, true, markers, readings, sightings, count - 1)
-    line_differs(so_far, geometry, listed, readings, sightings_of(sightings, count - 1))
+  if context.markers.get(count - 1) is some(listed) {
+    lines_differ(earlier, context, sightings, count - 1)
+    so_far = earlier + marker_lines(ends_shown(context), sightings, count - 1)
+    line_differs(so_far, context, listed, sightings_of(sightings, count - 1))
   }
 }
 
