@@ -42,9 +42,6 @@ claim before markers.parse(text) { text.size <= 100_000_000 }
 type Failure = partial_block(Text) | bad_input(Text) | lost_output(Text)
 
 fn prepare(options: Options) -> Job fails Failure {
-  // The markers that are searched for are the ones that the report names.
-  claim if succeeds { result.finder.markers == result.markers }
-
   text = io.read(options.markers.path(), max_list_bytes) catch e { fail :bad_input("{e}") }
   listed = markers.parse(text) catch e { fail :bad_input("{options.markers.text()}: {e}") }
   finder = Finder.compile(listed)
@@ -56,7 +53,7 @@ fn prepare(options: Options) -> Job fails Failure {
   }
 
   piece_size = scan.piece_size_for(geometry, finder)
-  Job { geometry, markers: listed, finder, piece_size, shows_ends: options.shows_ends }
+  Job { geometry, finder, piece_size, shows_ends: options.shows_ends }
 }
 
 fn run(options: Options) fails Failure {

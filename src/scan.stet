@@ -6,7 +6,6 @@ import tasks
 import ./census { Census }
 import ./context { Context }
 import ./geometry { Geometry, Positive, block_of, data_in }
-import ./markers { Marker }
 import ./readings { Readings }
 import ./report
 import ./schedule { Outcome, Schedule }
@@ -15,21 +14,15 @@ import ./source { Source }
 import ./stretch { Stretch }
 import ./wording { block_text }
 
-pub data Job {
-  geometry: Geometry,
-  markers: List<Marker>,
-  finder: Finder,
-  piece_size: Positive,
-  shows_ends: Bool,
-}
+pub data Job { geometry: Geometry, finder: Finder, piece_size: Positive, shows_ends: Bool }
 
 fn Job.context(self, readings: Readings) -> Context {
   claim result.geometry == @geometry and result.shows_ends == @shows_ends
-  claim result.markers == @markers and identical(result.readings, readings.by_sighting)
+  claim result.markers == @finder.markers and identical(result.readings, readings.by_sighting)
 
   Context {
     geometry: @geometry,
-    markers: @markers,
+    markers: @finder.markers,
     readings: readings.by_sighting,
     shows_ends: @shows_ends,
   }
@@ -201,8 +194,8 @@ fn Progress.new(job: Job) -> Progress {
 
   Progress {
     so_far: Stretch.new(),
-    census: Census.new(job.geometry, job.markers.size),
-    readings: Readings.new(job.geometry, job.markers.size),
+    census: Census.new(job.geometry, job.finder.markers.size),
+    readings: Readings.new(job.geometry, job.finder.markers.size),
   }
 }
 
@@ -270,7 +263,7 @@ fn Progress.finish(take self, job: Job, source: Source) fails ScanError {
   if @census.searched == 0 { fail :empty_dump }
   (last_blocks, totals) = @census.finish()
   report.add_blocks(edit @unwritten, job.context(@readings), last_blocks)
-  report.add_summary(edit @unwritten, job.markers, totals, @readings.damaged)
+  report.add_summary(edit @unwritten, job.finder.markers, totals, @readings.damaged)
   print(@unwritten)
 }
 

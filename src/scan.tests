@@ -1,7 +1,7 @@
 import random
 import sim
 import server/scenarios { run_command }
-import ./markers
+import ./markers { Marker }
 import ./model { Layout, Letter, OneToFive, Pattern }
 import ./samples { Alphabet }
 
@@ -18,7 +18,6 @@ fn scan_in_small_pieces() -> u8 {
       spare_size: numbers[1],
       pages_per_block: numbers[2],
     },
-    markers: listed,
     finder: Finder.compile(listed) else panic("a few short markers fit"),
     piece_size: numbers[3],
     shows_ends: arguments.any(argument => argument == "-e"),

@@ -60,7 +60,7 @@ pub type Finder {
   automaton: Automaton?,
   probes: Probes,
   pub readonly lookahead: Size,  // How far a marker can reach past its first byte.
-  pub readonly markers: ProofOnly<List<Marker>>,
+  pub readonly markers: List<Marker>,
 }
   claim every marker in @markers { marker.bytes.size <= @lookahead + 1 }
   // The sieve has the right bytes for its markers.
@@ -105,8 +105,8 @@ pub proof fn sieve_alone_is_right(finder: Finder) {
 }
 
 // Returns none if the markers are too long for the search's tables.
-pub fn Finder.compile(markers: [Marker]) -> Finder? {
-  claim if result is some(finder) { finder.markers == markers }
+pub fn Finder.compile(take markers: List<Marker>) -> Finder? {
+  claim if result is some(finder) { finder.markers == old markers }
 
   var sieve = Sieve.new(markers.size), others = List<Size>(), lookahead: Size = 0
   var probes = Probes()
@@ -136,19 +136,13 @@ pub fn Finder.compile(markers: [Marker]) -> Finder? {
   }
 
   if others.is_empty() {
-    return Finder { sieve, automaton: none, probes, lookahead, markers: proof_only(markers) }
+    return Finder { sieve, automaton: none, probes, lookahead, markers }
   }
 
   needles = others.map(i => exact_bytes(markers[i]))
   searcher =
     try multi_search.compile(needles.map(needle => needle[..]), :overlapping, ignore_case: false)
-  Finder {
-    sieve,
-    automaton: Automaton { searcher, markers: others },
-    probes,
-    lookahead,
-    markers: proof_only(markers),
-  }
+  Finder { sieve, automaton: Automaton { searcher, markers: others }, probes, lookahead, markers }
 }
 
 fn exact_bytes(marker: Marker) -> List<u8> {
