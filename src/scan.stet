@@ -119,15 +119,8 @@ fn search_piece(job: Job, file: io.File, at: Size, edit piece: [u8]) -> Outcome 
 // Returns the dump's size.
 fn scan_stream(job: Job, source: Source) -> Size fails ScanError {
   (progress, stream) = cores.fold_stream(
-    Stream { dump: source.reader(), piece_size: job.piece_size },
-    (edit stream) => {
-      // A file that keeps growing might never end.
-      if source.at_start is some(stat) and stream.raw_size > stat.size {
-        source.check_unchanged() catch e { fail ScanError.read_failed(e) }
-      }
-
-      stream.next()
-    },
+    source.stream(job.piece_size),
+    (edit stream) => source.next_piece(edit stream) catch e { fail ScanError.read_failed(e) },
     :in_order,
     Progress.new(job),
     ((at, piece)) => Stretch.of(job.geometry, job.finder, at, piece),
@@ -139,30 +132,6 @@ fn scan_stream(job: Job, source: Source) -> Size fails ScanError {
 
   progress.finish(job, source)
   stream.raw_size
-}
-
-type Stream { dump: io.Reader, piece_size: Positive, raw_size: Size = 0, has_ended: Bool = false }
-
-// Returns the next piece's raw offset and bytes.
-fn Stream.next(edit self) -> (Size, List<u8>)? fails ScanError {
-  claim if succeeds and result is some((at, piece)) {
-    at == old @raw_size and @raw_size == at + piece.size
-  }
-
-  var piece = List<u8>()
-  piece.reserve(@piece_size)
-  while piece.size < @piece_size and not @has_ended {
-    available = @dump.fill(1) catch e { fail :read_failed(e) }
-    size = min(available, @piece_size - piece.size)
-    piece.extend(@dump.buffered()[..size])
-    @dump.skip(size)
-    @has_ended = available == 0
-  }
-
-  if piece.is_empty() { return none }
-  at = @raw_size
-  @raw_size += piece.size
-  (at, piece)
 }
 
 // The dump from its start, as far as its stretches have been joined.
