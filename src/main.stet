@@ -3,9 +3,10 @@ import cli
 import io
 import system
 import ./geometry { Geometry, Positive, is_whole_blocks }
+import ./job { Job, piece_size_for }
 import ./markers
 import ./report
-import ./scan { Job }
+import ./scan
 import ./search { Finder }
 
 // This stops a dump that's given as the marker list from filling the memory.
@@ -32,7 +33,7 @@ Options is cli.Cli {
 }
 
 // Totals are made in one place, which refuses a dump that's empty or has changed.
-claim never uses report.add_summary except [scan.Progress.finish]
+claim never uses report.add_summary except [scan.finish]
 
 // No more than 100,000,000 bytes are ever read whole, or taken for a marker list.
 claim before io.read(_, max_bytes) { max_bytes <= 100_000_000 }
@@ -52,7 +53,7 @@ fn prepare(options: Options) -> Job fails Failure {
     pages_per_block: options.pages_per_block,
   }
 
-  piece_size = scan.piece_size_for(geometry, finder)
+  piece_size = piece_size_for(geometry, finder)
   Job { geometry, finder, piece_size, shows_ends: options.shows_ends }
 }
 

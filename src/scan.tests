@@ -1,9 +1,11 @@
 import random
 import sim
 import server/scenarios { run_command }
+import ./geometry { Geometry }
 import ./markers { Marker }
 import ./model { Layout, Letter, OneToFive, Pattern }
 import ./samples { Alphabet }
+import ./search { Finder }
 
 // A real piece is far larger than a generated dump, so this is a main with smaller pieces. Its
 // arguments are the geometry, the size of a piece, -e for ends, and the dump unless that's on

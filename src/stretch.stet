@@ -52,6 +52,12 @@ pub fn Stretch.has_margins(self, finder: Finder) -> Bool {
 
 pub fn Stretch.new() -> Stretch { Stretch {} }
 
+pub fn Stretch.is_empty(self) -> Bool {
+  claim result == @data.is_empty()
+
+  @searched == 0 and @pending.is_empty()
+}
+
 // Searches a piece of the dump, which starts at `raw_offset`.
 pub fn Stretch.of(geometry: Geometry, finder: Finder, raw_offset: Size, piece: [u8]) -> Stretch {
   claim result.has_margins(finder) and result.pending.size <= 2 * finder.lookahead
