@@ -3,12 +3,15 @@
 part proofs/anchors
 
 import ./geometry { Positive }
+import ./rarity { commonness }
+import ./rows { row_size }
 import ./search { Hit, times_found }
 
 // Four bytes in a row, with the first as the lowest.
 pub type Gram = u32
 
 pub const gram_size = 4
+pub const row_reach = row_size + gram_size - 1  // The bytes that a row's grams are made of.
 
 // These limit the work at one position of a dump. A marker that would go past them isn't added.
 const max_marker_size = 256
@@ -179,16 +182,6 @@ pub fn Anchors.add(edit self, marker: Size, bytes: [u8]) -> Size? {
 
   @bytes.extend(bytes)
   anchor_at
-}
-
-// A guess at how often these bytes occur in a dump. It only affects the speed.
-pub fn commonness(bytes: [u8]) -> Int {
-  bytes.sum(byte => match byte {
-    0 | 0xff => 4
-    ' ' | 'a'..='z' => 2
-    '!'..='`' => 1
-    else => 0
-  })
 }
 
 // Returns how many markers have this anchor.

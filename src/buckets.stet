@@ -4,8 +4,8 @@
 // buckets in which some anchor has the same low six bits there. A gram can only be an anchor if all
 // four tables agree on a bucket.
 import masks
-import ./anchors { gram_size }
-import ./sieve { row_reach, row_size }
+import ./anchors { gram_size, row_reach }
+import ./rows { row_size }
 
 const bucket_count = 8
 

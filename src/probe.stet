@@ -7,10 +7,10 @@
 part proofs/probe
 
 import masks
-import ./anchors { commonness }
 import ./markers { Marker, flips_in }
+import ./rarity { commonness }
+import ./rows { group_rows, is_one_byte, row_size }
 import ./search { Hit, times_found }
-import ./sieve { group_rows, is_one_byte, row_size }
 
 // Every marker is tried on one group of rows before the next, so that the group stays in the cache.
 const group_size = group_rows * row_size

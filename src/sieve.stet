@@ -11,14 +11,11 @@ part proofs/sieve
 import masks
 import ./anchors {
   Added, Anchored, Anchors, Gram, can_skip, gram_at, gram_of, gram_size, has_anchor_at,
-  has_no_anchor, is_found_to, loads_gram,
+  has_no_anchor, is_found_to, loads_gram, row_reach,
 }
 import ./buckets { Buckets, still_accepts }
+import ./rows { group_rows, is_one_byte, row_size }
 import ./search { Hit, times_found }
-
-pub const row_size = 64
-pub const row_reach = row_size + gram_size - 1  // The bytes that a row's grams are made of.
-pub const group_rows = 64
 
 // A gram's first three bytes choose a word of the filter, and each of its four bytes chooses a bit
 // in one byte of that word. The bits of the markers' grams are 0.
@@ -277,43 +274,6 @@ fn Sieve.is_blank(self, rows: [u8]) -> Bool {
   claim if result { is_blank_for(@added(), rows) }
 
   is_one_byte(rows) and @anchors.count_with(rows.load_le32(0)) == 0
-}
-
-// Returns whether all of the group's bytes are the same.
-pub simd fn is_one_byte(group: [u8]) -> Bool {
-  require group.size >= row_size
-  claim if result {
-    every byte in group { byte == group[0] }
-  }
-
-  first = group[0]
-  last_row = group.last_items(row_size)
-  if masks.bitmask_x64(k => last_row[k] != first) != 0 { return false }
-
-  var differences = [u8(0); row_size], at: Size = 0
-  while at + row_size <= group.size {
-    invariant if every k in 0..row_size { differences[k] == 0 } {
-      every i in 0..at { group[i] == first }
-    }
-
-    spec earlier = differences
-    for k in 0..row_size {
-      invariant every j in 0..row_size {
-        differences[j] == if j < k { earlier[j] | (group[at + j] ^ first) } else { earlier[j] }
-      }
-
-      differences[k] |= group[at + k] ^ first
-    }
-
-    prove if every k in 0..row_size { differences[k] == 0 } {
-      (every k in 0..row_size { earlier[k] == 0 })
-        and every i in at..at + row_size { group[i] == first }
-    }
-
-    at += row_size
-  }
-
-  masks.bitmask_x64(k => differences[k] != 0) == 0
 }
 
 // Tests the rows whose bits are set, and returns the bits of those in which a gram passed. For each

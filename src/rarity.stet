@@ -1,0 +1,11 @@
+// A search is fastest if it looks first for the bytes of a marker that are rare in a dump.
+
+// A guess at how often these bytes occur in a dump. It only affects the speed.
+pub fn commonness(bytes: [u8]) -> Int {
+  bytes.sum(byte => match byte {
+    0 | 0xff => 4
+    ' ' | 'a'..='z' => 2
+    '!'..='`' => 1
+    else => 0
+  })
+}
