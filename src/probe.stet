@@ -17,21 +17,23 @@ const group_size = group_rows * row_size
 
 const sample_count = 4
 
-// One of a marker's fixed bytes.
-data Sample { at: Size, value: u8 }
+// `at` is its position in the marker.
+data FixedByte { at: Size, value: u8 }
 
 pub type Probe {
   pub readonly marker: Marker,
-  fixed: List<Sample>,  // The search goes through just these, so it takes no time over open bytes.
-  samples: [Sample; sample_count],
-} where fixed.all(sample => sample.at < marker.bytes.size)
+  // The search goes through just these, so it takes no time over open bytes.
+  fixed: List<FixedByte>,
+  samples: [FixedByte; sample_count],  // The fixed bytes that rule rows out.
+} where fixed.all(byte => byte.at < marker.bytes.size)
   claim are_all_fixed(@fixed, @marker.bytes)
   claim every sample in @samples { sample.is_of(@marker.bytes) }
 
 // Each key is the marker's position in the list.
 pub type Probes = Map<Size, Probe>
 
-spec fn occurs(probes: Probes, text: [u8], start: Int, marker: Size) -> Bool {
+// Whether the marker has a probe, and is in the text at `start`.
+spec fn is_probed_hit(probes: Probes, text: [u8], start: Int, marker: Size) -> Bool {
   probes.get(marker) is some(probe) and probe.marker.occurs_at(text, start)
 }
 
@@ -39,28 +41,27 @@ spec fn occurs(probes: Probes, text: [u8], start: Int, marker: Size) -> Bool {
 pub fn Probe.new(marker: Marker) -> Probe {
   claim result.marker == marker
 
-  var fixed = List<Sample>()
+  var fixed = List<FixedByte>()
   for at, byte in marker.bytes {
-    invariant every sample in fixed { sample.is_of(marker.bytes) }
+    invariant every earlier in fixed { earlier.is_of(marker.bytes) }
     invariant are_all_fixed(fixed, marker.bytes[..at])
 
-    if byte is some(value) { fixed.push(Sample { at, value }) }
+    if byte is some(value) { fixed.push(FixedByte { at, value }) }
   }
 
   var samples = [fixed[0]; sample_count]
   for i in 0..sample_count {
-    samples[i] =
-      fixed.min_by(sample => cost_of(sample, samples[..i])) else panic("one byte is fixed")
+    samples[i] = fixed.min_by(byte => cost_of(byte, samples[..i])) else panic("one byte is fixed")
   }
 
   Probe { marker, fixed, samples }
 }
 
 // This only affects the speed.
-fn cost_of(sample: Sample, chosen: [Sample]) -> (Bool, Int) {
+fn cost_of(byte: FixedByte, chosen: [FixedByte]) -> (Bool, Int) {
   (
-    chosen.has(sample),
-    commonness([sample.value]) + 2 * chosen.count(other => other.value == sample.value),
+    chosen.has(byte),
+    commonness([byte.value]) + 2 * chosen.count(other => other.value == byte.value),
   )
 }
 
@@ -69,7 +70,7 @@ pub fn find_all(probes: Probes, text: [u8], edit hits: List<Hit>) {
   claim every start: Int {
     every marker: Size {
       times_found(hits, start, marker)
-        == times_found(old hits, start, marker) + Int(occurs(probes, text, start, marker))
+        == times_found(old hits, start, marker) + Int(is_probed_hit(probes, text, start, marker))
     }
   }
 
@@ -85,7 +86,7 @@ pub fn find_all(probes: Probes, text: [u8], edit hits: List<Hit>) {
           times_found(hits, start, marker)
             == times_found(old hits, start, marker) + Int(
               start < (if _rest.has(marker) { from } else { to })
-                and occurs(probes, text, start, marker)
+                and is_probed_hit(probes, text, start, marker)
             )
         }
       }
@@ -101,15 +102,18 @@ pub fn find_all(probes: Probes, text: [u8], edit hits: List<Hit>) {
   }
 }
 
+// This counts the same bits as `Marker.flips`, but that goes through the open bytes too, and a
+// marker may have thousands. That's fine for a hit, but too slow for trying one start after
+// another.
 fn Probe.is_at(self, text: [u8], start: Size) -> Bool {
   claim result == @marker.occurs_at(text, start)
 
   found = text.slice(start, start + @marker.bytes.size) else return false
   var flips = 0
-  for i, sample in @fixed {
+  for i, byte in @fixed {
     invariant flips == flips_at(@fixed[..i], text, start) and flips <= @marker.allowance
 
-    flips += (sample.value ^ found[sample.at]).count_ones()
+    flips += (byte.value ^ found[byte.at]).count_ones()
     if flips > @marker.allowance { return false }
   }
 
@@ -247,7 +251,7 @@ simd fn Probe.match_row(self, text: [u8], row_start: Size) -> u64 {
 
   allowance = u8(@marker.allowance)
   var flips = [u8(0); row_size]
-  for i, sample in @fixed {
+  for i, byte in @fixed {
     invariant every k in 0..row_size {
       flips[k] == min(flips_at(@fixed[..i], text, row_start + k), @marker.allowance + 1)
     }
@@ -255,14 +259,14 @@ simd fn Probe.match_row(self, text: [u8], row_start: Size) -> u64 {
     prove every k in 0..row_size {
       flips_at(@fixed[..i + 1], text, row_start + k)
         == flips_at(@fixed[..i], text, row_start + k)
-          + (sample.value ^ text[row_start + sample.at + k]).count_ones()
+          + (byte.value ^ text[row_start + byte.at + k]).count_ones()
     }
 
-    found = text[row_start + sample.at..][..row_size]
+    found = text[row_start + byte.at..][..row_size]
 
     // A count stops just past the allowance, so that it fits in a byte.
     for k in 0..row_size {
-      flips[k] = min(flips[k] + u8.wrap((sample.value ^ found[k]).count_ones()), allowance + 1)
+      flips[k] = min(flips[k] + u8.wrap((byte.value ^ found[k]).count_ones()), allowance + 1)
     }
 
     // It's hard for the processor to guess when to give up, so trying after each byte is slower.

@@ -1,12 +1,12 @@
 // The terms and lemmas that show why a probe finds just its marker's occurrences.
 part of probe
 
-spec fn Sample.is_of(self, bytes: [u8?]) -> Bool {
+spec fn FixedByte.is_of(self, bytes: [u8?]) -> Bool {
   bytes.get(@at) is some(some(own)) and own == @value
 }
 
-// The sample's flipped bits, or none of them if it isn't in the marker's first `count` bytes.
-spec fn Sample.flipped(self, found: [u8], count: Int) -> u8 {
+// The byte's flipped bits, or none of them if it isn't in the marker's first `count` bytes.
+spec fn FixedByte.flipped(self, found: [u8], count: Int) -> u8 {
   if @at < min(count, found.size) { found[@at] ^ @value } else { 0 }
 }
 
@@ -61,7 +61,7 @@ proof fn is_safe_to_skip(probe: Probe, text: [u8], start: Int) {
 }
 
 // The flipped bits in these of a marker's fixed bytes, if it's at `start`.
-spec fn flips_at(fixed: [Sample], text: [u8], start: Int) -> Int {
+spec fn flips_at(fixed: [FixedByte], text: [u8], start: Int) -> Int {
   claim result >= 0
 
   last = fixed.last() else return 0
@@ -70,7 +70,7 @@ spec fn flips_at(fixed: [Sample], text: [u8], start: Int) -> Int {
 }
 
 // Whether they have just the flipped bits that the whole marker has, wherever it's placed.
-spec fn are_all_fixed(fixed: [Sample], bytes: [u8?]) -> Bool {
+spec fn are_all_fixed(fixed: [FixedByte], bytes: [u8?]) -> Bool {
   every text: List<u8> {
     every start in 0..=text.size - bytes.size {
       flips_at(fixed, text, start) == flips_in(bytes, text[start..start + bytes.size])
