@@ -4,7 +4,7 @@ import io
 import system
 import ./geometry { Geometry, Positive, is_whole_blocks }
 import ./job { Job, piece_size_for }
-import ./markers
+import ./marker_list
 import ./report
 import ./scan
 import ./search { Finder }
@@ -37,14 +37,14 @@ claim never uses report.add_summary except [scan.finish]
 
 // No more than 100,000,000 bytes are ever read whole, or taken for a marker list.
 claim before io.read(_, max_bytes) { max_bytes <= 100_000_000 }
-claim before markers.parse(text) { text.size <= 100_000_000 }
+claim before marker_list.parse(text) { text.size <= 100_000_000 }
 
 // The ways that a run can fail. Each one holds the message for the user.
 type Failure = partial_block(Text) | bad_input(Text) | lost_output(Text)
 
 fn prepare(options: Options) -> Job fails Failure {
   text = io.read(options.markers.path(), max_list_bytes) catch e { fail :bad_input("{e}") }
-  listed = markers.parse(text) catch e { fail :bad_input("{options.markers.text()}: {e}") }
+  listed = marker_list.parse(text) catch e { fail :bad_input("{options.markers.text()}: {e}") }
   finder = Finder.compile(listed)
     else fail :bad_input("{options.markers.text()}: the markers are too long to search for")
   geometry = Geometry {

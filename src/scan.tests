@@ -3,6 +3,7 @@ import random
 import sim
 import server/scenarios { run_command }
 import ./geometry { Geometry }
+import ./marker_list
 import ./markers { Marker }
 import ./model { Layout, Letter, OneToFive, Pattern }
 import ./samples { Alphabet }
@@ -14,7 +15,7 @@ import ./search { Finder }
 fn scan_in_small_pieces() -> u8 {
   arguments = Env.args()
   numbers = arguments[..4].map(argument => argument.to_int() else panic("it's a number"))
-  listed = markers.parse(io.read("list") catch _ { return 2 }) catch _ { return 2 }
+  listed = marker_list.parse(io.read("list") catch _ { return 2 }) catch _ { return 2 }
   job = Job {
     geometry: Geometry {
       data_size: numbers[0],

@@ -26,8 +26,8 @@ test "a mistake is reported with its line" {
   expect parse("a {each("1", "0 1", "0x01", "zz", "012")}") fails :bad_line(1, :bad_hex)
   expect parse("{each("a:", "é", "a=01")} 01") fails :bad_line(1, :bad_name)
   expect parse([255, ' ', '0', '1']) fails :bad_line(1, :bad_name)
-  expect parse("a 01\na 02") fails :bad_line(2, :repeated_name)
-  expect parse("a 01 ff\nb 01FF") fails :bad_line(2, :repeated_bytes("a"))
+  expect parse("a 01\na 02") fails :bad_line(2, :clash(:repeated_name))
+  expect parse("a 01 ff\nb 01FF") fails :bad_line(2, :clash(:repeated_bytes("a")))
 }
 
 test "an open byte may stand anywhere, and an allowance last" {
@@ -54,9 +54,9 @@ test "markers of one shape are refused just if their allowances meet" {
   if apart > first + second {
     expect parse(list).size == 3
   } else if first + second == 0 {
-    expect parse(list) fails :bad_line(4, :repeated_bytes("a"))
+    expect parse(list) fails :bad_line(4, :clash(:repeated_bytes("a")))
   } else {
-    expect parse(list) fails :bad_line(4, :too_close("a"))
+    expect parse(list) fails :bad_line(4, :clash(:too_close("a")))
   }
 }
 
@@ -65,7 +65,7 @@ test "markers of different shapes may match at one place" {
 }
 
 test "of several markers that are too close, the first is named" {
-  expect parse("a 00\nb 03\nc 03 ~2") fails :bad_line(3, :too_close("a"))
+  expect parse("a 00\nb 03\nc 03 ~2") fails :bad_line(3, :clash(:too_close("a")))
 }
 
 test "a list is read back, unless the model finds two of its markers too close" (
@@ -81,9 +81,9 @@ test "a list is read back, unless the model finds two of its markers too close" 
     earlier = written[..i].first_where(marker => model.are_too_close(marker, later)) else continue
     are_exact = earlier.allowance + later.allowance == 0
     problem: Problem = if are_exact {
-      :repeated_bytes(earlier.name)
+      :clash(:repeated_bytes(earlier.name))
     } else {
-      :too_close(earlier.name)
+      :clash(:too_close(earlier.name))
     }
 
     expect parse(list) fails :bad_line(line_number, found)

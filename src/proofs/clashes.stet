@@ -1,13 +1,5 @@
-// Lemmas about flipped bits.
-part of markers
-
-pub proof fn no_flips(bytes: [u8?], found: [u8]) {
-  require bytes.size <= found.size
-  claim (flips_in(bytes, found) == 0)
-    == every at, byte in bytes { (byte else found[at]) == found[at] }
-
-  if bytes.size > 0 { no_flips(bytes[..bytes.size - 1], found) }
-}
+// Lemmas about how far apart markers are.
+part of clashes
 
 // Two markers are no further from each other than their distances from the data, added together.
 proof fn triangle(first: [u8?], second: [u8?], found: [u8], count: Int) {
