@@ -1,15 +1,16 @@
 import random
+import ./fixtures { exact_marker }
 import ./model
 import ./samples { Alphabet }
 
 test "names, hex in groups of any size, comments and blank lines" {
   expect parse("# Rev. B\r\nheader  42 4c\t4B48  # BLKH\r\n\r\n  bad-block.2 00ff")
-    == [Marker.exact("header", "BLKH".bytes), Marker.exact("bad-block.2", [0, 255])]
+    == [exact_marker("header", "BLKH".bytes), exact_marker("bad-block.2", [0, 255])]
 }
 
 const header_and_wear: List<Marker> = [
-  Marker.exact("header", "HDR".bytes),
-  Marker.exact("ec.1", "WW".bytes),
+  exact_marker("header", "HDR".bytes),
+  exact_marker("ec.1", "WW".bytes),
 ]
 
 test "a line that ends with just CR doesn't swallow the next one" {
@@ -99,7 +100,7 @@ test "a list needs a marker" { expect parse(each("", "\n", "# a 01\n")) fails :e
 
 test "any bytes can be a marker" (first: u8, rest: List<u8>) {
   bytes = [first] + rest
-  expect parse("m {codec.hex(bytes)}") == [Marker.exact("m", bytes)]
+  expect parse("m {codec.hex(bytes)}") == [exact_marker("m", bytes)]
 }
 
 test "whatever follows a good line is read or blamed on a later line" (text: List<u8>) {
@@ -108,7 +109,7 @@ test "whatever follows a good line is read or blamed on a later line" (text: Lis
     return
   }
 
-  expect markers[0] == Marker.exact("a", [1])
+  expect markers[0] == exact_marker("a", [1])
 }
 
 table LineEnd | text: Str {
@@ -130,7 +131,7 @@ test "however an editor saved a list, its markers and its line numbers are the o
   for i, line in lines {
     if not line.bytes.is_empty()
         and not written.any(earlier => earlier.bytes == line.bytes.map(byte => some(byte))) {
-      written.push(Marker.exact(i.hex(3), line.bytes))  // The name is nearly like bytes.
+      written.push(exact_marker(i.hex(3), line.bytes))  // The name is nearly like bytes.
       text.extend("{i.hex(3)} {codec.hex(line.bytes)}")
     }
 
@@ -172,6 +173,6 @@ test "a name is refused just if it's an even number of hex digits" {
   if name.size % 2 == 0 and name.bytes.all(byte => "0123456789abcdefABCDEF".bytes.has(byte)) {
     expect parse("{name} 01") fails :bad_line(1, :name_like_bytes)
   } else {
-    expect parse("{name} 01") == [Marker.exact(name, [1])]
+    expect parse("{name} 01") == [exact_marker(name, [1])]
   }
 }

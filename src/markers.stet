@@ -7,10 +7,6 @@ pub type Flips = Int where 0 <= it <= 3  // A number of flipped bits.
 pub data Marker { name: Text, bytes: List<u8?>, allowance: Flips = 0 }
   where bytes.any(byte => byte is not none)
 
-pub fn Marker.exact(name: Str, bytes: [u8]) -> Marker {
-  Marker { name, bytes: bytes.map(byte => some(byte)) }
-}
-
 pub fn Marker.is_exact(self) -> Bool { @allowance == 0 and not @bytes.has(none) }
 
 // In how many bits the fixed bytes differ from those that were found in their places.

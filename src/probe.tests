@@ -1,11 +1,10 @@
 import random
+import ./fixtures { exact_marker, finder_for }
 import ./markers { Flips }
 import ./samples { Alphabet }
-import ./search { Finder }
 
 fn hits_in(text: [u8], markers: [Marker]) -> List<Hit> {
-  finder = Finder.compile(markers) else panic("a few short markers fit")
-  finder.search(text, text.size)
+  finder_for(markers).search(text, text.size)
 }
 
 // A ? in the pattern is an open byte.
@@ -60,7 +59,7 @@ test "exact and inexact markers together give what a plain search does" (
 test "when the automaton takes over from the sieve, it leaves the inexact markers alone" {
   patterns = List.filled_by(32, i => List.filled_by(6, k => u8('a' + ((i >> k) & 1))))
   markers = [marker_for("ab?b", 0), marker_for("bbbbbbb", 2)]
-    + patterns.map(bytes => Marker.exact("m", bytes))
+    + patterns.map(bytes => exact_marker("m", bytes))
   expect hits_in(patterns.flatten(), markers) == plain_hits(patterns.flatten(), markers)
 }
 
@@ -104,7 +103,7 @@ test "wherever a long run of open bytes stands, the search gives what a plain on
   var rng = random.new(seed)
   pattern = samples.patterns(edit rng, alphabet, 1, 1)[0]
   (at, run) = (rng.below(pattern.size + 1), List<u8?>.filled(rng.below(300), none))
-  fixed = Marker.exact("m", pattern).bytes
+  fixed = exact_marker("m", pattern).bytes
   markers = [Marker { name: "m", bytes: fixed[..at] + run + fixed[at..], allowance }]
   written = pattern[..at] + samples.bytes_from(edit rng, alphabet, run.size) + pattern[at..]
   size = rng.below(1000)

@@ -1,10 +1,11 @@
 import ./census { Census }
+import ./fixtures { exact_marker }
 import ./readings { BySighting, Readings }
 import ./search { Batch, Hit }
 
 const typical = Geometry { data_size: 2048, spare_size: 64, pages_per_block: 64 }
 
-const listed: List<Marker> = ["header", "bad", "wear"].map(name => Marker.exact(name, name))
+const listed: List<Marker> = ["header", "bad", "wear"].map(name => exact_marker(name, name))
 
 fn blocks(geometry: Geometry, markers: [Marker], take complete: List<Block>) -> Text {
   var out = List<u8>()
@@ -61,7 +62,7 @@ test "large counts have no commas, so that a script can read them" {
 test "an offset has its own open bytes and flips, and a marker with an allowance its damaged total" {
   markers = [
     Marker { name: "seq", bytes: [none, 'S', none, none], allowance: 2 },
-    Marker.exact("bad", "B"),
+    exact_marker("bad", "B"),
     Marker { name: "header", bytes: ['H'], allowance: 1 },
     Marker { name: "wear", bytes: ['W', none] },
   ]

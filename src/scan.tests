@@ -2,12 +2,12 @@ import io
 import random
 import sim
 import server/scenarios { run_command }
+import ./fixtures { exact_marker, finder_for }
 import ./geometry { Geometry }
 import ./marker_list
 import ./markers { Marker }
 import ./model { Layout, Letter, OneToFive, Pattern }
 import ./samples { Alphabet }
-import ./search { Finder }
 
 // A real piece is far larger than a generated dump, so this is a main with smaller pieces. Its
 // arguments are the geometry, the size of a piece, -e for ends, and the dump unless that's on
@@ -22,7 +22,7 @@ fn scan_in_small_pieces() -> u8 {
       spare_size: numbers[1],
       pages_per_block: numbers[2],
     },
-    finder: Finder.compile(listed) else panic("a few short markers fit"),
+    finder: finder_for(listed),
     piece_size: numbers[3],
     shows_ends: arguments.any(argument => argument == "-e"),
   }
@@ -122,14 +122,14 @@ test "with pages as large as a real chip's, the census is the model's" (
 const repeating_dump = "abbab".repeat(12)
 
 const in_repeating_dump: List<Marker> = [
-  Marker.exact("m0", "abba"),
-  Marker.exact("m1", "ab"),
+  exact_marker("m0", "abba"),
+  exact_marker("m1", "ab"),
   Marker { name: "m2", bytes: ['b', none, 'b'], allowance: 2 },
 ]
 
-fn repeating_census() -> Text { census_of(repeating_dump) }
+fn repeating_census() -> Text { model_census(repeating_dump) }
 
-fn census_of(dump: [u8]) -> Text {
+fn model_census(dump: [u8]) -> Text {
   geometry = Geometry { data_size: 4, spare_size: 1, pages_per_block: 3 }
   model.expected_census(geometry, in_repeating_dump, dump)
 }
@@ -176,7 +176,7 @@ test "whenever the dump changes, totals come only with the old dump's census or 
     if operation == 30 { expect written is none }  // So no operation was left out.
     if result.exit_code == 0 {
       expect result.stdout != ""
-      expect result.stdout == repeating_census() or result.stdout == census_of(change.dump)
+      expect result.stdout == repeating_census() or result.stdout == model_census(change.dump)
     } else {
       expect written is not none and result.exit_code == 2 and not result.stdout.contains("total")
     }

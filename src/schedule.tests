@@ -1,12 +1,10 @@
+import ./fixtures { exact_finder }
 import ./geometry { Geometry }
-import ./markers { Marker }
-import ./search { Finder }
 
 // Returns the outcome for a piece that has this many hits.
 fn with_hits(count: Size) -> Outcome {
-  finder = Finder.compile([Marker.exact("a", "a".bytes)]) else panic("one short marker fits")
   geometry = Geometry { data_size: 1, spare_size: 0, pages_per_block: 1 }
-  :searched(Stretch.of(geometry, finder, 0, "a".repeat(count)))
+  :searched(Stretch.of(geometry, exact_finder(["a"]), 0, "a".repeat(count)))
 }
 
 test "the leader collects results in order, whichever is ready first" {

@@ -1,34 +1,30 @@
 import random
+import ./fixtures { exact_finder }
 import ./samples { Alphabet }
 
-fn finder_for(patterns: [Str]) -> Finder {
-  markers = patterns.map(pattern => Marker.exact(pattern, pattern))
-  Finder.compile(markers) else panic("a few short markers fit")
-}
-
 // Returns each hit's data offset and marker.
-fn hits_in(text: Str, count: Size, patterns: [Str]) -> List<(Int, Int)> {
-  finder_for(patterns).search(text, count).map(hit => (Int(hit.data_offset), Int(hit.marker)))
+fn pairs_found(text: Str, count: Size, patterns: [List<u8>]) -> List<(Int, Int)> {
+  exact_finder(patterns).search(text, count).map(hit => (Int(hit.data_offset), Int(hit.marker)))
 }
 
 test "occurrences that overlap are all found" {
-  expect hits_in("aaa", 3, ["aa"]) == [(0, 0), (1, 0)]
-  expect hits_in("abab", 4, ["ba", "ab"]) == [(0, 1), (1, 0), (2, 1)]
+  expect pairs_found("aaa", 3, ["aa"]) == [(0, 0), (1, 0)]
+  expect pairs_found("abab", 4, ["ba", "ab"]) == [(0, 1), (1, 0), (2, 1)]
 }
 
 test "hits are in order of their start, and then of the marker list" {
-  expect hits_in("abcd", 4, ["abcd", "b", "ab"]) == [(0, 0), (0, 2), (1, 1)]
+  expect pairs_found("abcd", 4, ["abcd", "b", "ab"]) == [(0, 0), (0, 2), (1, 1)]
 }
 
 test "a marker that starts in the lookahead is left to the next search" {
-  expect hits_in("xabc", 2, ["abc", "b"]) == [(1, 0)]
+  expect pairs_found("xabc", 2, ["abc", "b"]) == [(1, 0)]
 }
 
-test "case matters" { expect hits_in("aA", 2, ["A"]) == [(1, 0)] }
+test "case matters" { expect pairs_found("aA", 2, ["A"]) == [(1, 0)] }
 
 test "the lookahead is enough for the longest marker" {
-  expect finder_for(["a"]).lookahead == 0
-  expect finder_for(["a", "abcde", "ab"]).lookahead == 4
+  expect exact_finder(["a"]).lookahead == 0
+  expect exact_finder(["a", "abcde", "ab"]).lookahead == 4
 }
 
 fn plain_find_all(patterns: [List<u8>], text: [u8]) -> List<Hit> {
@@ -51,9 +47,7 @@ fn absent_patterns() -> List<List<u8>> {
 fn expect_plain_hits(patterns: [List<u8>], text: [u8]) {
   expected = plain_find_all(patterns, text)
   for listed in [patterns.list(), patterns.list() + absent_patterns()] {
-    finder = Finder.compile(listed.map(bytes => Marker.exact("m", bytes)))
-      else panic("a few short markers fit")
-    expect finder.search(text, text.size) == expected
+    expect exact_finder(listed).search(text, text.size) == expected
   }
 }
 
@@ -99,8 +93,7 @@ test "the padding after the last row is never part of a marker" {
 
 test "a list in which most markers would share an anchor is left to the automaton" {
   patterns = List.filled_by(32, i => List.filled_by(6, k => u8('a' + ((i >> k) & 1))))
-  finder = Finder.compile(patterns.map(bytes => Marker.exact("m", bytes)))
-  expect finder?.automaton?.markers.size == 32
+  expect exact_finder(patterns).automaton?.markers.size == 32
   expect_plain_hits(patterns, patterns.flatten())
 }
 
@@ -119,18 +112,15 @@ test "the automaton adds just its own markers' occurrences, and keeps the hits i
   }
 
   text = samples.stream(edit rng, alphabet, patterns, 1500) + patterns[patterns.size - 1]
-  finder = Finder.compile(patterns.map(bytes => Marker.exact("m", bytes)))
-  automaton = finder?.automaton else panic("the sieve takes neither of the last two markers")
+  finder = exact_finder(patterns)
+  automaton = finder.automaton else panic("the sieve takes neither of the last two markers")
   own = plain_find_all(patterns, text).filter(hit => automaton.markers.has(hit.marker))
   expect automaton.add_hits(text, given).sorted() == (given + own).sorted()
 }
 
 test "ordinary markers of 4 to 256 bytes need no automaton, so their search is all proved" {
   var rng = random.new(1)
-  markers = List.filled_by(
-    each(1, 50, 3000),
-    i => Marker.exact("m", samples.bytes_from(edit rng, :any_byte, 4 + i % 253)),
-  )
-
-  expect Finder.compile(markers) is some(finder) and finder.automaton is none
+  patterns =
+    List.filled_by(each(1, 50, 3000), i => samples.bytes_from(edit rng, :any_byte, 4 + i % 253))
+  expect exact_finder(patterns).automaton is none
 }

@@ -1,23 +1,19 @@
 import random
-import ./samples { Alphabet }
+import ./fixtures { exact_finder, exact_marker, finder_for }
 import ./markers { Marker }
+import ./samples { Alphabet }
 
 const tiny = Geometry { data_size: 3, spare_size: 2, pages_per_block: 2 }
 
 // Its data is abcdefghijklmn.
 const dump = "abc--def--ghi--jkl--mn"
 
-fn finder_for(patterns: [Str]) -> Finder {
-  markers = patterns.map(pattern => Marker.exact(pattern, pattern))
-  Finder.compile(markers) else panic("a few short markers fit")
-}
-
 fn stretch_of(finder: Finder, from: Size, to: Size) -> Stretch {
   Stretch.of(tiny, finder, from, dump.bytes[from..to])
 }
 
 test "a stretch keeps the bytes that a marker could share with its neighbors" {
-  expect stretch_of(finder_for(["efg"]), 5, 18) == Stretch {
+  expect stretch_of(exact_finder(["efg"]), 5, 18) == Stretch {
     searched: 7,
     hits: [Hit { data_offset: 1, marker: 0 }],
     head: "de".bytes,
@@ -27,13 +23,13 @@ test "a stretch keeps the bytes that a marker could share with its neighbors" {
 
 test "an empty dump has no hits" {
   var stretch = Stretch.new()
-  stretch.finish(finder_for(["a"]))
+  stretch.finish(exact_finder(["a"]))
   expect stretch.take_batch() == Batch { hits: [], end: 0 }
 }
 
 test "each marker is found once, however three stretches are cut and joined" {
   size = each(1, 2, 5, 14)
-  finder = finder_for(List.filled_by(15 - size, at => "abcdefghijklmn"[at..at + size]))
+  finder = exact_finder(List.filled_by(15 - size, at => "abcdefghijklmn"[at..at + size].bytes))
   hits = List.filled_by(15 - size, at => Hit { data_offset: at, marker: at })
   from_left = each(true, false)
   for first_cut in 0..=dump.size {
@@ -57,8 +53,7 @@ test "pages that are searched in place give what their stripped data does" (
   var rng = random.new(seed)
   (count, min_size) = (1 + rng.below(20), 1 + rng.below(6))
   patterns = samples.patterns(edit rng, alphabet, count, min_size)
-  finder = Finder.compile(patterns.map(bytes => Marker.exact("m", bytes)))
-    else panic("a few short markers fit")
+  finder = exact_finder(patterns)
   data_size = 2 * finder.lookahead + 1 + rng.below(100)
   geometry = Geometry { data_size, spare_size: rng.below(20), pages_per_block: 1 }
   data_total = data_size * (1 + rng.below(8))
@@ -77,7 +72,7 @@ test "pages that are searched in place give what their stripped data does" (
 }
 
 test "markers of one byte leave no joints to search" {
-  expect Stretch.of_pages(tiny, finder_for(["a"]), "bbaaaabbaa") == Stretch {
+  expect Stretch.of_pages(tiny, exact_finder(["a"]), "bbaaaabbaa") == Stretch {
     searched: 6,
     hits: [Hit { data_offset: 2, marker: 0 }, Hit { data_offset: 3, marker: 0 }],
   }
@@ -86,7 +81,7 @@ test "markers of one byte leave no joints to search" {
 test "a reading has the data's bytes and flips, however two stretches are cut" {
   // One bit tells b from c, f from g, and h from i.
   inexact = Marker { name: "m", bytes: ['b', none, none, none, 'g', none, 'i'], allowance: 2 }
-  finder = Finder.compile([inexact, Marker.exact("n", "cd")]) else panic("two short markers fit")
+  finder = finder_for([inexact, exact_marker("n", "cd")])
   cut = each(0..=dump.size)
   var stretch = stretch_of(finder, 0, cut)
   stretch.append(finder, stretch_of(finder, cut, dump.size))
@@ -104,7 +99,7 @@ test "a reading has the data's bytes and flips, however two stretches are cut" {
 
 test "open bytes count toward a stretch's memory until they're taken" {
   marker = Marker { name: "m", bytes: [some('a')] + List.filled(1000, none) }
-  finder = Finder.compile([marker]) else panic("one marker fits")
+  finder = finder_for([marker])
   var stretch = Stretch.of(tiny, finder, 0, "a".repeat(5000))
   stretch.append(finder, Stretch.of(tiny, finder, 5000, "a".repeat(5000)))
   expect stretch.memory_size() > 5000 * 1000
