@@ -24,10 +24,18 @@ def resize(file, size):
     os.utime(file.fileno(), (0, 0))
 
 
+# The old dump has a marker near its start, and the new one at its end, so a total of 2 is neither's.
+def move_marker(file):
+    os.pwrite(file.fileno(), bytes(4), 512)
+    os.pwrite(file.fileno(), b"BLKH", BLOCKS * 512 - 4)
+
+
 CHANGES = {
     "overwritten": lambda file: os.pwrite(file.fileno(), b"BLKH", BLOCKS * 512 - 4),
+    "marker moved": move_marker,
     "touched": lambda file: os.utime(file.fileno(), ns=(0, 1)),
     "cut": lambda file: resize(file, BLOCKS * 256),
+    "cut, with a new time": lambda file: file.truncate(BLOCKS * 256),
     "emptied": lambda file: resize(file, 0),
     "grown": lambda file: resize(file, BLOCKS * 512 + 1),
     # The tool mustn't go on to the new end, or it would chase a file that keeps growing for ever.

@@ -143,45 +143,10 @@ def check_dense(data, spare, pages, block_count, sizes):
         assert census("-", data, spare, pages, patterns, stdin=file) == expected
 
 
-# The tool can't get far while nobody reads its output, so the file is cut before it reaches the end.
-def check_shrinking_file():
-    with open("dump", "wb") as file:
-        file.truncate(1 << 30)
-    command = [os.environ["PROGRAM"], *"-d 2048 -s 0 -p 1 -m markers dump".split()]
-    with subprocess.Popen(command, stdout=subprocess.PIPE, stderr=subprocess.DEVNULL) as tool:
-        tool.stdout.readline()
-        os.truncate("dump", 1 << 29)
-        assert b"total" not in tool.stdout.read()
-    assert tool.returncode == 2
-
-
-# The old dump has a marker at its start, and the new one at its end, so a total of 2 is neither's.
-def check_overwritten_file(script):
-    with open("markers", "w") as file:
-        file.write(f"header {b'BLKH'.hex()}\n")
-    with open("dump", "wb") as file:
-        file.write(bytes(2048) + b"BLKH")  # A chip reader's header comes first.
-        file.truncate(1 << 30)
-    os.utime("dump", (0, 0))  # The disk's clock may not tick before the next write.
-    command = ["sh", "-c", script.format('"$PROGRAM" -d 2048 -s 0 -p 1 -m markers')]
-    with subprocess.Popen(command, stdout=subprocess.PIPE, stderr=subprocess.DEVNULL) as tool:
-        tool.stdout.readline()
-        with open("dump", "r+b") as file:
-            file.seek(2048)
-            file.write(bytes(4))
-            file.seek(-4, os.SEEK_END)
-            file.write(b"BLKH")
-        totals = tool.stdout.read().partition(b"total")[2]
-    assert (totals, tool.returncode) == (b"", 2), (totals, tool.returncode)
-
-
 random.seed(1)
 check_many_gigabytes()
 check_counters(2048, 64, 64, 65536, every=831)
 check_counters(64, 20, 30_000, 2, every=1)  # A block has many pieces.
-check_shrinking_file()
-check_overwritten_file("{} dump")
-check_overwritten_file("(dd bs=2048 count=1 of=/dev/null; {} -) < dump")
 check_dense(512, 16, 32, 200, [3, 3, 4, 5, 8, 13] + [12] * 100)
 check_dense(1, 1, 1000, 1000, [4, 9])  # Every marker crosses spare areas.
 check_dense(700_000, 300_000, 1, 3, [6, 400_000])  # A page and a marker are larger than a piece.
