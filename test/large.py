@@ -6,14 +6,15 @@ import re
 import subprocess
 
 
-# A pattern is its bytes, or the text that follows its name in the list.
-def census(dump, data, spare, pages, patterns, **options):
+# A pattern is its bytes, or the text that follows its name in the list. `stdin` is for subprocess.run,
+# as either input= or stdin=.
+def census(dump, data, spare, pages, patterns, ends_option=None, **stdin):
     texts = [pattern if isinstance(pattern, str) else pattern.hex() for pattern in patterns]
     with open("markers", "w") as file:
         file.writelines(f"m{i} {text}\n" for i, text in enumerate(texts))
     arguments = f"-d {data} -s {spare} -p {pages} -m markers {dump}".split()
-    command = [os.environ["PROGRAM"], *arguments]
-    return subprocess.run(command, stdout=subprocess.PIPE, check=True, **options).stdout.decode()
+    command = [os.environ["PROGRAM"], *([ends_option] if ends_option else []), *arguments]
+    return subprocess.run(command, stdout=subprocess.PIPE, check=True, **stdin).stdout.decode()
 
 
 def without_ends(printed):
@@ -24,8 +25,9 @@ def counted(count, noun):
     return f"{count} {noun}" + ("" if count == 1 else "s")
 
 
-# `offsets` has a list of raw offsets for each marker. If the markers have allowances, `readings` has
-# what follows each offset, by its marker and offset. So has `ends`, for each one's end.
+# Returns the census that --ends should print. `offsets` has a list of raw offsets for each marker.
+# `ends` has each occurrence's end, by its marker and offset. If the markers have allowances,
+# `readings` has the text that follows each end, by the same key.
 def report(offsets, ends, block_size, block_count, readings=None):
     blocks = [{} for _ in range(block_count)]
     for marker, found in enumerate(offsets):
@@ -67,7 +69,7 @@ def check_many_gigabytes():
             offsets[marker].append(at)
             ends[marker, at] = file.tell()
 
-    printed = [census(dump, data, spare, pages, patterns) for dump in ["--ends dump", "dump"]]
+    printed = [census("dump", data, spare, pages, patterns, option) for option in ["--ends", None]]
     os.remove("dump")
     expected = report(offsets, ends, pages * page_size, block_count)
     assert printed == [expected, without_ends(expected)]
@@ -108,7 +110,7 @@ def check_counters(data, spare, pages, block_count, every):
                 readings[marker, at] = "=" + ",".join(runs.split()) + "~1" * flips
 
     lines = ["".join("??" if b is None else f"{b:02x}" for b in shape) + " ~1" for shape in shapes]
-    printed = [census(dump, data, spare, pages, lines) for dump in ["--ends dump", "dump"]]
+    printed = [census("dump", data, spare, pages, lines, option) for option in ["--ends", None]]
     os.remove("dump")
     expected = report(offsets, ends, pages * page_size, block_count, readings)
     assert printed == [expected, without_ends(expected)]
@@ -137,8 +139,8 @@ def check_dense(data, spare, pages, block_count, sizes):
         file.write(dump)
     assert census("dump", data, spare, pages, patterns) == expected
     assert census("-", data, spare, pages, patterns, input=dump) == expected
-    assert census("-e dump", data, spare, pages, patterns) == with_ends
-    assert census("-e -", data, spare, pages, patterns, input=dump) == with_ends
+    assert census("dump", data, spare, pages, patterns, "-e") == with_ends
+    assert census("-", data, spare, pages, patterns, "-e", input=dump) == with_ends
     with open("dump", "rb") as file:
         assert census("-", data, spare, pages, patterns, stdin=file) == expected
 
