@@ -1,8 +1,6 @@
 // Sorts the hits into blocks, and counts them. A block is handed back as soon as it's complete, so
 // only one is ever kept here.
-import ./geometry {
-  Geometry, block_of, is_in_block, is_spare, never_goes_back, raw_offset_of, to_raw,
-}
+import ./geometry { Geometry, block_of, is_in_block, is_spare, keeps_order, raw_offset_of, to_raw }
 import ./search { Batch, Hit }
 
 pub data Sighting { marker: Size, raw_offset: Int }
@@ -115,11 +113,7 @@ pub fn Census.add(edit self, batch: Batch) -> List<Block> {
     }
 
     advance(edit @open, block_of(@geometry, hit.data_offset), edit complete)
-    proof never_goes_back(
-      @geometry,
-      if i == 0 { @searched } else { batch.hits[i - 1].data_offset },
-      hit.data_offset,
-    )
+    proof keeps_order(@geometry, reached, hit.data_offset)
     raw_offset = to_raw(@geometry, hit.data_offset)
     @open.sightings.push(Sighting { marker: hit.marker, raw_offset })
     @by_marker[hit.marker] += 1
@@ -133,7 +127,7 @@ pub fn Census.add(edit self, batch: Batch) -> List<Block> {
   }
 
   advance(edit @open, block_of(@geometry, batch.end), edit complete)
-  proof never_goes_back(@geometry, batch.hits.last()?.data_offset else @searched, batch.end)
+  proof keeps_order(@geometry, batch.hits.last()?.data_offset else @searched, batch.end)
   @searched = batch.end
   @returned = proof_only(@returned + complete)
   @hits = proof_only(@hits + batch.hits)

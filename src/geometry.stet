@@ -31,6 +31,11 @@ pub spec fn raw_offset_of(geometry: Geometry, data_offset: Int) -> Int {
   page * (geometry.data_size + geometry.spare_size) + column
 }
 
+// The raw offset of a block's first byte.
+pub spec fn raw_start_of(geometry: Geometry, block: Int) -> Int {
+  block * geometry.pages_per_block * (geometry.data_size + geometry.spare_size)
+}
+
 // Where the data goes on, after `size` of its bytes from a raw offset.
 pub spec fn raw_end_of(geometry: Geometry, start: Int, size: Int) -> Int {
   page_size = geometry.data_size + geometry.spare_size
@@ -100,6 +105,7 @@ pub fn block_of(geometry: Geometry, data_offset: Size) -> Size {
 
 // Returns the raw offset of a block's first byte.
 pub fn block_start(geometry: Geometry, block: Size) -> Int {
+  claim result == raw_start_of(geometry, block)
   claim is_in_block(geometry, result, block) and not is_in_block(geometry, result - 1, block)
 
   block * geometry.pages_per_block * geometry.page_size()
@@ -118,9 +124,13 @@ pub proof fn converts_back(geometry: Geometry, data_offset: Size) {
   claim to_data(geometry, to_raw(geometry, data_offset)) == data_offset
 }
 
+// A later data offset has a later raw offset.
 pub proof fn keeps_order(geometry: Geometry, earlier: Size, later: Size) {
-  require earlier < later
-  claim to_raw(geometry, earlier) < to_raw(geometry, later)
+  claim if earlier < later {
+    raw_offset_of(geometry, earlier) < raw_offset_of(geometry, later)
+  }
+
+  claim if earlier < later { to_raw(geometry, earlier) < to_raw(geometry, later) }
 }
 
 // An occurrence of `size` bytes at a data offset ends at the data byte that follows it. That's just

@@ -1,7 +1,7 @@
 // A reading is what the data has where an inexact marker occurs. Readings are kept beside the hits
 // and not in them, since larger hits would slow down a list of exact markers.
 import ./census { Sighting }
-import ./geometry { Geometry, block_start, moves_on, raw_offset_of, to_raw }
+import ./geometry { Geometry, block_start, keeps_order, raw_offset_of, raw_start_of, to_raw }
 import ./markers { Flips, Marker, flips_in }
 import ./search { Batch, Hit }
 
@@ -70,8 +70,7 @@ spec fn are_kept(
     every sighting: Sighting {
       if sighting.marker == hit.marker
           and sighting.raw_offset == raw_offset_of(geometry, hit.data_offset)
-          and sighting.raw_offset
-            >= first_block * geometry.pages_per_block * (geometry.data_size + geometry.spare_size) {
+          and sighting.raw_offset >= raw_start_of(geometry, first_block) {
         kept.get(sighting) == given[i]
       }
     }
@@ -126,10 +125,10 @@ pub fn Readings.add(edit self, take batch: Batch) {
       earlier.data_offset == hit.data_offset
         or raw_offset_of(@geometry, earlier.data_offset) < raw_offset_of(@geometry, hit.data_offset)
     } by {
-      moves_on(@geometry, earlier.data_offset, hit.data_offset)
+      keeps_order(@geometry, earlier.data_offset, hit.data_offset)
     }
 
-    proof moves_on(@geometry, hit.data_offset, hits.get(i + 1)?.data_offset else end)
+    proof keeps_order(@geometry, hit.data_offset, hits.get(i + 1)?.data_offset else end)
     @hits = proof_only(@hits + [hit])
     @given = proof_only(@given + [found])
     reading = take found else continue

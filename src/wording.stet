@@ -3,13 +3,12 @@ part proofs/wording
 
 import ./census { Block, Sighting, Totals }
 import ./context { Context }
-import ./geometry { Geometry, raw_end_of }
+import ./geometry { Geometry, raw_end_of, raw_start_of }
 import ./markers { Marker }
 import ./readings { Reading }
 
 pub spec fn block_text(context: Context, block: Block) -> [u8] {
-  geometry = context.geometry
-  start = block.number * geometry.pages_per_block * (geometry.data_size + geometry.spare_size)
+  start = raw_start_of(context.geometry, block.number)
   "block "
     + signed_decimal(block.number)
     + " at"
@@ -168,8 +167,7 @@ pub proof fn block_differs_by_ends(with_ends: [u8], plain: [u8], context: Contex
     plain + block_text(ends_hidden(context), block),
   )
 
-  geometry = context.geometry
-  start = block.number * geometry.pages_per_block * (geometry.data_size + geometry.spare_size)
+  start = raw_start_of(context.geometry, block.number)
   heading = "block "
     + signed_decimal(block.number)
     + " at"

@@ -83,14 +83,3 @@ pub proof fn starts_any_page(geometry: Geometry, raw_offset: Int, piece: [u8]) {
     splits(raw_offset / page_size + last / page_size, page_size, last % page_size)
   }
 }
-
-pub proof fn never_goes_back(geometry: Geometry, earlier: Int, later: Int) {
-  require 0 <= earlier <= later
-  claim raw_offset_of(geometry, earlier) <= raw_offset_of(geometry, later)
-}
-
-pub proof fn moves_on(geometry: Geometry, earlier: Int, later: Int) {
-  claim if 0 <= earlier < later {
-    raw_offset_of(geometry, earlier) < raw_offset_of(geometry, later)
-  }
-}
