@@ -24,7 +24,7 @@ def resize(file, size):
     os.utime(file.fileno(), (0, 0))
 
 
-# The old dump has a marker near its start, and the new one at its end, so a total of 2 is neither's.
+# The marker goes from the dump's start to its end, so a total of 2 would be true of neither dump.
 def move_marker(file):
     os.pwrite(file.fileno(), bytes(4), 512)
     os.pwrite(file.fileno(), b"BLKH", BLOCKS * 512 - 4)

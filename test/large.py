@@ -6,8 +6,8 @@ import re
 import subprocess
 
 
-# A pattern is its bytes, or the text that follows its name in the list. `stdin` is for subprocess.run,
-# as either input= or stdin=.
+# A pattern is its bytes, or the text that follows its name in the list. To give the tool standard
+# input, pass input= or stdin=, as for subprocess.run.
 def census(dump, data, spare, pages, patterns, ends_option=None, **stdin):
     texts = [pattern if isinstance(pattern, str) else pattern.hex() for pattern in patterns]
     with open("markers", "w") as file:
