@@ -53,23 +53,23 @@ spec fn is_run(geometry: Geometry, blocks: [Block], first: Int) -> Bool {
 pub type Census {
   pub readonly geometry: Geometry,
   pub readonly searched: Size = 0,  // Every hit before this data offset has been added.
-  open: Block = Block { number: 0, sightings: [] },
+  current: Block = Block { number: 0, sightings: [] },  // The block that `searched` is in.
   total: Size = 0,
   by_marker: List<Size>,
   // All that `add` has handed back.
   pub readonly returned: ProofOnly<List<Block>> = proof_only([]),
   pub readonly hits: ProofOnly<List<Hit>> = proof_only([]),  // All that `add` has been given.
 }
-  claim are_sightings_of(@geometry, sightings_in(@returned) + @open.sightings, @hits)
-  claim are_totals_of(@by_marker, sightings_in(@returned) + @open.sightings)
-  claim @total == count_in(@returned) + @open.sightings.size and @total == @by_marker.sum()
-  claim is_run(@geometry, @returned, 0) and is_well_placed(@geometry, @open)
-  claim @open.number == @returned.size and @open.number == block_of(@geometry, @searched)
-  claim every sighting in @open.sightings {
+  claim are_sightings_of(@geometry, sightings_in(@returned) + @current.sightings, @hits)
+  claim are_totals_of(@by_marker, sightings_in(@returned) + @current.sightings)
+  claim @total == count_in(@returned) + @current.sightings.size and @total == @by_marker.sum()
+  claim is_run(@geometry, @returned, 0) and is_well_placed(@geometry, @current)
+  claim @current.number == @returned.size and @current.number == block_of(@geometry, @searched)
+  claim every sighting in @current.sightings {
     sighting.raw_offset <= raw_offset_of(@geometry, @searched)
   }
-  claim @open.sightings.is_empty()
-    or (@searched > 0 and block_of(@geometry, @searched - 1) == @open.number)
+  claim @current.sightings.is_empty()
+    or (@searched > 0 and block_of(@geometry, @searched - 1) == @current.number)
 
 pub fn Census.new(geometry: Geometry, marker_count: Size) -> Census {
   claim result.geometry == geometry and result.by_marker.size == marker_count
@@ -92,41 +92,42 @@ pub fn Census.add(edit self, batch: Batch) -> List<Block> {
 
   var complete = List<Block>()
   for i, hit in batch.hits {
-    spec listed = sightings_in(old @returned) + sightings_in(complete) + @open.sightings
+    spec listed = sightings_in(old @returned) + sightings_in(complete) + @current.sightings
 
     invariant are_sightings_of(@geometry, listed, old @hits + batch.hits[..i])
     invariant @total == old @total + i and @total == @by_marker.sum()
-    invariant count_in(complete) + @open.sightings.size == old @open.sightings.size + i
-    invariant is_run(@geometry, complete, old @open.number) and is_well_placed(@geometry, @open)
-    invariant @open.number == old @open.number + complete.size
+    invariant count_in(complete) + @current.sightings.size == old @current.sightings.size + i
+    invariant is_run(@geometry, complete, old @current.number)
+      and is_well_placed(@geometry, @current)
+    invariant @current.number == old @current.number + complete.size
 
     spec reached = if i == 0 { @searched } else { batch.hits[i - 1].data_offset }
 
-    invariant every sighting in @open.sightings {
+    invariant every sighting in @current.sightings {
       sighting.raw_offset <= raw_offset_of(@geometry, reached)
     }
 
     invariant if i == 0 {
-      @open == old @open
+      @current == old @current
     } else {
-      @open.number == block_of(@geometry, batch.hits[i - 1].data_offset)
+      @current.number == block_of(@geometry, batch.hits[i - 1].data_offset)
     }
 
-    advance(edit @open, block_of(@geometry, hit.data_offset), edit complete)
+    advance(edit @current, block_of(@geometry, hit.data_offset), edit complete)
     proof keeps_order(@geometry, reached, hit.data_offset)
     raw_offset = to_raw(@geometry, hit.data_offset)
-    @open.sightings.push(Sighting { marker: hit.marker, raw_offset })
+    @current.sightings.push(Sighting { marker: hit.marker, raw_offset })
     @by_marker[hit.marker] += 1
     @total += 1
   }
 
-  // If the open block has a hit and stays open, the last byte that was searched is in it.
-  prove if not @open.sightings.is_empty() {
+  // If the current block has a hit and isn't complete, the last byte that was searched is in it.
+  prove if not @current.sightings.is_empty() {
     batch.end > 0
-      and @open.number <= block_of(@geometry, batch.end - 1) <= block_of(@geometry, batch.end)
+      and @current.number <= block_of(@geometry, batch.end - 1) <= block_of(@geometry, batch.end)
   }
 
-  advance(edit @open, block_of(@geometry, batch.end), edit complete)
+  advance(edit @current, block_of(@geometry, batch.end), edit complete)
   proof keeps_order(@geometry, batch.hits.last()?.data_offset else @searched, batch.end)
   @searched = batch.end
   @returned = proof_only(@returned + complete)
@@ -147,17 +148,23 @@ pub fn Census.finish(take self) -> (List<Block>, Totals) {
     == old (if @searched == 0 { 0 } else { block_of(@geometry, @searched - 1) + 1 })
 
   block_count = if @searched == 0 { 0 } else { block_of(@geometry, @searched - 1) + 1 }
-  last: List<Block> = if @open.number < block_count { [@open] } else { [] }
+  last: List<Block> = if @current.number < block_count { [@current] } else { [] }
   (last, Totals { hits: @total, by_marker: @by_marker, blocks: block_count })
 }
 
-// Moves blocks from `open` to `complete`, until the open one has this number.
-fn advance(edit open: Block, number: Size, edit complete: List<Block>) {
-  claim if old open.number < number { open.sightings.is_empty() } else { open == old open }
-  claim sightings_in(complete) + open.sightings == old (sightings_in(complete) + open.sightings)
+// Moves blocks from `current` to `complete`, until the current one has this number.
+fn advance(edit current: Block, number: Size, edit complete: List<Block>) {
+  claim if old current.number < number {
+    current.sightings.is_empty()
+  } else {
+    current == old current
+  }
 
-  while open.number < number {
-    next = Block { number: open.number + 1, sightings: [] }
-    complete.push(replace(edit open, next))
+  claim sightings_in(complete) + current.sightings
+    == old (sightings_in(complete) + current.sightings)
+
+  while current.number < number {
+    next = Block { number: current.number + 1, sightings: [] }
+    complete.push(replace(edit current, next))
   }
 }
