@@ -17,6 +17,12 @@ pub const row_reach = row_size + gram_size - 1  // The bytes that a row's grams 
 const max_marker_size = 256
 const max_sharing = 4
 
+// These are added to an anchor's `commonness`, in which a blank byte counts 4, and only affect the
+// speed. Each marker that has the anchor already is one more to compare at every lookup. And if no
+// byte follows the anchor, the sieve knows only three bytes of its next gram, so more grams pass.
+const sharing_cost = 4
+const at_end_cost = 3
+
 // An odd number whose product with a gram has well mixed high bits.
 const mixer: u32 = 0x9e37_79b1
 
@@ -123,6 +129,10 @@ pub fn Anchors.is_empty(self) -> Bool {
 
 // Returns whether many of the markers had to share an anchor. They're then made of a few common
 // parts, as phrases are, and a dump that's made of those too would have anchors almost everywhere.
+//
+// The limit is a quarter of the markers, and 16 more so that a short list never reaches it. It's
+// meant to pass the lists that bench/make_load.py writes, but not 3,000 phrases of that dump's own
+// words, which the automaton searches four times as fast.
 pub fn Anchors.is_crowded(self) -> Bool {
   @entries.count(entry => @count_with(entry.gram) > 1) > 16 + @entries.size / 4
 }
@@ -158,8 +168,9 @@ pub fn Anchors.add(edit self, marker: Size, bytes: [u8]) -> Size? {
     if candidate == candidate.rotate_left(8) and not is_one_byte { continue }
 
     sharing = @count_with(candidate)
-    cost =
-      commonness(bytes[at..at + gram_size]) + 4 * sharing + 3 * Int(at + gram_size == bytes.size)
+    cost = commonness(bytes[at..at + gram_size])
+      + sharing_cost * sharing
+      + at_end_cost * Int(at + gram_size == bytes.size)
     if sharing < max_sharing and cost < least_cost { (best, least_cost) = (at, cost) }
   }
 

@@ -17,6 +17,10 @@ const group_size = group_rows * row_size
 
 const sample_count = 4
 
+// Samples that have one value all match in a run of that byte, so each earlier one makes a byte
+// count as commoner by this much, which is half of a blank byte's `commonness`.
+const same_value_cost = 2
+
 // `at` is its position in the marker.
 data FixedByte { at: Size, value: u8 }
 
@@ -57,11 +61,11 @@ pub fn Probe.new(marker: Marker) -> Probe {
   Probe { marker, fixed, samples }
 }
 
-// This only affects the speed.
+// A byte that's been chosen already comes after all others. This only affects the speed.
 fn cost_of(byte: FixedByte, chosen: [FixedByte]) -> (Bool, Int) {
   (
     chosen.has(byte),
-    commonness([byte.value]) + 2 * chosen.count(other => other.value == byte.value),
+    commonness([byte.value]) + same_value_cost * chosen.count(other => other.value == byte.value),
   )
 }
 

@@ -26,7 +26,7 @@ test "no piece is dealt while the results that wait take too much memory" {
   var schedule = Schedule.new(3)
   expect schedule.next_turn(true) == Turn.search(0)
   expect schedule.next_turn(false) == Turn.search(1)
-  schedule.hand_in(1, with_hits(max_held_bytes / 16))
+  schedule.hand_in(1, with_hits(max_held_bytes / stretch.hit_size))
   expect schedule.next_turn(false) is none
 
   schedule.hand_in(0, with_hits(0))

@@ -8,6 +8,10 @@ import ./markers { Marker }
 import ./readings { Reading }
 import ./search { Batch, Finder, Hit, are_all_hits, occurs, times_found }
 
+// The bytes that each item takes in a stretch's lists.
+pub const hit_size = 16  // Two numbers.
+const reading_size = 32  // A number and a list, whose open bytes are counted apart.
+
 // Data offsets here count from the stretch's start.
 pub type Stretch {
   pub readonly searched: Size = 0,  // Every marker that starts before this has been found.
@@ -84,7 +88,7 @@ pub fn Stretch.of(geometry: Geometry, finder: Finder, raw_offset: Size, piece: [
 
 // Returns roughly how many bytes its lists take.
 pub fn Stretch.memory_size(self) -> Int {
-  16 * @hits.size + 32 * @readings.size + @open_size + @head.size + @pending.size
+  hit_size * @hits.size + reading_size * @readings.size + @open_size + @head.size + @pending.size
 }
 
 // Returns whether searching the spare bytes and the pages' joints is less work than moving the
