@@ -1,6 +1,8 @@
 # census
 
-Scans a raw flash dump for many metadata markers in one pass, and lists the ones in each block with their raw offsets. Each page of the dump has data bytes followed by spare bytes. Markers are written across the data only, so the tool rejoins those that a spare area splits.
+This tool is for repair technicians who study raw dumps of a flash chip. It reads a dump once, finds the metadata markers that you list, such as block headers and wear counters, and prints a census: the markers that each block holds, with their raw offsets, which count every byte of the dump.
+
+Each page of the dump has data bytes followed by spare bytes. Markers are written across the data only, so a spare area can split one in two. The tool rejoins those, where a plain search would miss them.
 
 ## Running it
 Build it as out/census:
@@ -20,11 +22,11 @@ Give it the page geometry, a marker list and the dump, or `-` to read standard i
       header 2
       wear 1
 
-`--pages` is the number of pages in a block. Each line of the marker list has a name, made of ASCII letters, digits, `_`, `-` and `.`, and then the marker's bytes in hex. A `#` starts a comment. A list of more than 100,000,000 bytes is refused as too large.
+`--pages` is the number of pages in a block. Each line of the marker list has a name, made of ASCII letters, digits, `_`, `-` and `.`, and then the marker's bytes in hex. A `#` starts a comment.
 
 A name can't be just an even number of hex digits, in either case, such as `48`, `4844` or `EC`. It could be read as bytes, so a line with no name would pass for another marker. `bad` and `ec.1` are good names.
 
-Every block is listed. Under it is each marker that it holds, in the order of the list, with a count and the raw offset of each occurrence's first byte. Occurrences that overlap are all counted, and one that runs into the next block belongs to the block where it starts.
+Every block is listed. Under it is each marker that it holds, in the order of the list, with a count and the raw offset of each occurrence's first byte. Occurrences that overlap are all counted, even a marker inside a longer one. One that runs into the next block belongs to the block where it starts.
 
 | Exit code | Meaning |
 |-|-|
@@ -32,12 +34,6 @@ Every block is listed. Under it is each marker that it holds, in the order of th
 | 1 | The census is complete, but the dump ends inside a block. Check the geometry. |
 | 2 | An option or the marker list is wrong, a file can't be read, the dump is empty, or its file changed during the scan. No totals are printed. |
 | 3 | The output couldn't be written. |
-
-## Limits
-- A dump that's cut just where a block ends counts as complete, since the chip's size isn't given. Check the number of blocks in the total.
-- A change that keeps the dump's size and modification time goes unnoticed. So does any change to standard input that's partly read or open for writing too, on a system with no /dev/stdin.
-- If one read of the dump's file stalls for over 30 seconds, as on a failing disk, the scan ends with "it's busy" and exit code 2. A pipe has no such limit.
-- One page-long marker that's nearly blank, with an allowance, can take minutes. An example is 4,092 `ff` bytes and then `fe fe fe fe ~1`, on a 9 GB dump with erased blocks.
 
 ## Counters and flipped bits
 In place of a byte, `??` is an open byte, which matches any data byte. A marker needs at least one byte that's fixed. A last word of `~1`, `~2` or `~3` allows that many flipped bits in all of its fixed bytes together:
@@ -75,6 +71,13 @@ With `--ends`, or `-e`, each offset is followed by `..` and the raw offset just 
 
 **An end is never in a spare area.** The first `header` here ends with its page's data, so its end is the next page's first byte, 0x6, and not the spare byte at 0x4. An end may be in a later block, or past the dump's last byte. Nothing else in the census changes.
 
+## Limits
+- A dump that's cut just where a block ends counts as complete, since the chip's size isn't given. Check the number of blocks in the total.
+- A change that keeps the dump's size and modification time goes unnoticed. So does any change to standard input that's partly read or open for writing too, on a system with no /dev/stdin.
+- If one read of the dump's file stalls for over 30 seconds, as on a failing disk, the scan ends with "it's busy" and exit code 2. A pipe has no such limit.
+- A marker list of more than 100,000,000 bytes is refused as too large.
+- One page-long marker that's nearly blank, with an allowance, can take minutes. An example is 4,092 `ff` bytes and then `fe fe fe fe ~1`, on a 9 GB dump with erased blocks.
+
 ## Speed
 These times are on four cores with AVX-512, for the 9 GB dump that bench/make_load.py writes, in the page cache. Only reading it takes 0.45 seconds.
 
@@ -95,42 +98,27 @@ Each marker with `??` or `~` is searched for by itself, and adds about 0.07 seco
 Memory doesn't grow with the dump, but it does with the length of the marker list and the occurrences in one block. A marker that matches at every byte, as `ff ff` does in erased flash, slows the scan to some 25 million occurrences a second, and takes about 90 MB. For `ff ??` that's 7 million and 230 MB, and each further open byte takes more. Exact markers of over 256 bytes take up to 1 KB of memory for each of their bytes, and a list with more than about 4 MB of them may be refused.
 
 ## What's proved
-Each part below is proved by itself. The code that connects them is only tested, so no one proof goes from the dump to the printed census. The proofs are about the answers that the code gives, and not that it always gives one. An offset that's too large to hold, which takes a dump of over 2^56 bytes, would stop the tool instead.
+Each of these rules is proved of the code that's responsible for it. The code that connects those parts is only tested, so no one proof goes from the dump to the printed census.
 
-**Offsets**
-- A data offset never converts to a raw offset in a spare area. Converting it back gives the original, and a later data offset has a later raw offset. The dump has that very data byte at that raw offset.
-- Both conversions, and the code that cuts out the spare bytes, give the same answers as the byte-by-byte walks in src/walk.stet.
-- An occurrence's end is the raw offset of the first data byte after it, however many spare areas it straddles. It's later than the start, and never in a spare area.
+- **No offset or end is in a spare area.** Converting a position in the data to a raw offset and back gives the original, a later position has a later raw offset, and the dump has that very byte there. An end is the raw offset of the first data byte after its own occurrence.
+- **Each occurrence is found exactly once, and nothing else is,** even if it straddles spare areas. Its open bytes and flipped bits are those of the data, and spare bytes never have a part in it. Some exact markers are an exception, which is given below.
+- **Each occurrence that's found is listed once,** in order, under its own marker and the block where it starts. The blocks are numbered from 0 with no gaps.
+- **The counts add up.** The blocks' counts make the total, and so do the markers'. Each marker's total and damaged total count just its own occurrences. An empty dump never gets totals.
+- **The text says what was counted,** in the form that src/wording.stet gives. Taking the ends out of the text for a block, or for the totals, leaves just what it is without `--ends`.
+- **No occurrence counts as two markers** of the same length and with the same open places. A list that repeats a name or a marker's bytes is never accepted, and one over the size limit is never parsed.
 
-**The marker list**
-- A list of more than 100,000,000 bytes is never parsed, and that limit is given to the call that reads it.
-
-**The search**
-- The dump is searched in pieces. If they're joined in order, each occurrence is found exactly once, with its own marker and data offset, and nothing else is found. An occurrence is any place where the data has room for the marker and is within its allowance. So one that crosses a spare area or the edge of a piece is found, and spare bytes never help to make one.
-- The open bytes and the number of flipped bits that come with each occurrence are those of the data at that place, so they never come from spare bytes.
-- **Finding some exact markers is only tested.** Those of under 4 or over 256 bytes go to a second search, the automaton, which the proofs suppose is right. So do those that are too alike, which can be all of a list's exact markers, and the tool doesn't say when that happens. A marker with `??` or `~` never goes to it.
-- No two markers in a list have the same name or the same bytes. Whatever the data, no place in it counts as two markers that have the same length and the same open places.
-
-**Sharing the work**
-- A file's pieces are dealt to the cores once each, from first to last. Their results are collected once each in that order, and the core that prints isn't told to stop until it has them all.
-- If the file doesn't change meanwhile, each of those pieces that's searched has the file's bytes at that piece's own place.
-
-**The census and its text**
-- The census is given just the occurrences that the search found. Each is listed once, with its own marker and its own raw offset. Its own open bytes and flipped bits are kept under that marker and offset until its block has been printed.
-- The blocks are numbered from 0 with no gaps. A block's offsets are in order, and each is one of that block's own data bytes.
-- Each marker's total is the number of its own occurrences, and its damaged total is the number of those with a flipped bit. The blocks' counts add up to the total, and so do the markers' totals.
-- Totals are never made for a census of no blocks, so there are none for an empty dump, from any source. That only an empty dump is refused as empty is only tested.
-- The text that's made for a block, and for the totals, is just what src/wording.stet says. Each offset is on its own marker's line, its hex digits read back as that offset, and it's followed by the open bytes and flipped bits that are kept for it. With `--ends`, its own end comes between them.
-- Taking the ends out of the text for a block, or for the totals, leaves just what it is without `--ends`, even if a marker's name has dots. The same rule for a whole run, with its exit code, is only tested.
+The proofs are about the answers that the code gives, and not that it always gives one. An offset that's too large to hold, which takes a dump of over 2^56 bytes, would stop the tool instead.
 
 ## What's checked as it runs
-- The census gets the occurrences in order, a searched piece has kept the bytes that it shares with the one before it, and no piece's result is handed in twice. If one of those failed, the tool would stop.
-- The dump's file has the same size and modification time after the scan as before it, whether it's named or is standard input. A pipe or a device isn't checked.
-- The tool can read only the files that its command line names and standard input's own file, and can't change any.
+- The dump's file must have the same size and modification time after the scan as before it. A pipe or a device isn't checked.
+- The tool would stop if an occurrence reached the count twice or out of order, or if a core's result came twice or lacked the bytes that it shares with the one before.
+- It can read only the files that its command line names and standard input's own file, and can't change any.
 
 ## What's only tested
-- The automaton, and which exact markers go to it. Tests compare it with a plain search.
-- The code in src/scan.stet, src/source.stet and src/main.stet that connects the proved parts: the number and sizes of a file's pieces, passing their results between cores and on to the census, waking a core that waits, reading a pipe, a device or a small file and keeping its pieces in order, noticing that a file has changed, ending the scan with its last block and its totals, writing the text out, and the exit codes.
-- That the options and the marker list are read as they're written, that a line with only a marker's bytes is refused, that a list is only refused as too large when it is, that markers are only refused as too close when they are, and which marker the message names.
+- **Finding some exact markers is only tested.** Those of under 4 or over 256 bytes go to a second search, which the proofs suppose is right. So do those that are too alike, which can be all of a list's exact markers, and the tool doesn't say when that happens. A marker with `??` or `~` never goes to it.
+- Reading the whole dump in order, passing the results between cores, noticing that a file has changed, ending with the last block and the totals, writing the text out and the exit codes are only tested. So is that `--ends` changes nothing else in a whole run.
+- Tests alone check that the options and the marker list are read as they're written, that a line with no name is refused, that good input isn't refused, and what the messages say.
 
-Tests compare the whole output with a slow model's on generated dumps and markers, with and without `??`, `~` and `--ends`, both in pieces of a few bytes and in pages of a real size, and run the cores in different orders, with failing reads, and with the dump changed before each read. Scripts run the built tool on dumps that are dense with markers, on ones that are cut, grown or overwritten as they're read, both named and on standard input, and on two of 8.9 GB, one of them with counters and flipped bits. The dense ones and the large ones are run with and without `--ends`. Scripts also try marker lists on each side of the size limit, and time lists with their open bytes in different places. Otherwise speed and memory are measured by hand.
+Tests compare the whole output with that of a slow, plain version on generated dumps and markers, and try failing reads and dumps that change. Scripts run the built tool on dumps of up to 8.9 GB, and check that the place of a marker's open bytes doesn't slow it. Otherwise speed and memory are measured by hand.
+
+To run all of the proofs and tests, use `stet prove --thorough` and then `stet test --thorough --scripts`.
