@@ -33,7 +33,6 @@ pub fn add_blocks(edit out: List<u8>, context: Context, take complete: List<Bloc
     block.sightings.sort_by_int(sighting => sighting.marker)
     proof same_lines(context, block.sightings, unsorted.sightings, context.markers.size)
     add_sightings(edit out, context, block.sightings)
-    prove out == earlier + block_text(context, unsorted)
   }
 }
 

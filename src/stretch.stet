@@ -312,6 +312,8 @@ fn Stretch.search(edit self, finder: Finder, count: Size, is_at_end: Bool = fals
   @open_size += readings.sum(reading => reading?.open_bytes.size else 0)
   @readings.append(readings)
   @hits.append(found)
+
+  // The new hits start just where the old ones end, so together they leave no gap.
   proof hits_join(finder.markers, @data, old @hits, unshifted, @hits, @taken, @searched, count)
   @pending.remove_range(0, count)
   @searched += count

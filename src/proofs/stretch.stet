@@ -192,6 +192,7 @@ proof fn across_joints(
       )
     }
   } by {
+    // As inside a page, a start was kept just if it was found at its place in the searched text.
     at = text_offset(start, 2 * lookahead, data_size - lookahead, lookahead, data_size)
     times_at(found, finder.markers, joints, at, marker)
     if is_at_joint(start, geometry, lookahead, pages) {
